@@ -1,0 +1,22 @@
+// The 48 ways to transform a deck. Musicians call them the forms of a row.
+
+pub table Kind | is_flipped: Bool | is_reversed: Bool | title: Str {
+  shifted      | false            | false             | "Shifted"
+  flipped      | true             | false             | "Flipped"
+  reversed     | false            | true              | "Reversed"
+  both         | true             | true              | "Flipped and reversed"
+}
+
+// How many semitones every note is raised by.
+pub type Shift = Int where 0 <= it < 12
+
+pub data Form { kind: Kind = :shifted, shift: Shift = 0 }
+
+pub fn Form.title(self) -> Text {
+  if @shift > 0 { return "{@kind.title}, up {@shift}" }
+  if @kind == :shifted { "Original" } else { @kind.title }
+}
+
+expect Form {}.title() == "Original"
+expect Form { kind: :reversed }.title() == "Reversed"
+expect Form { kind: :flipped, shift: 5 }.title() == "Flipped, up 5"
