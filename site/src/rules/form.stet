@@ -7,6 +7,18 @@ pub table Kind | is_flipped: Bool | is_reversed: Bool | title: Str {
   both         | true             | true              | "Flipped and reversed"
 }
 
+// The kind that comes of doing one and then the other. Two flips cancel, as do two reversals.
+pub fn Kind.then(self, other: Kind) -> Kind {
+  kind_with(@is_flipped != other.is_flipped, @is_reversed != other.is_reversed)
+}
+
+table kind_with(is_flipped: Bool, is_reversed: Bool) -> Kind {
+  false | false => :shifted
+  true  | false => :flipped
+  false | true  => :reversed
+  true  | true  => :both
+}
+
 // How many semitones every note is raised by.
 pub type Shift = Int where 0 <= it < 12
 

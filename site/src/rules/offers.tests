@@ -1,0 +1,31 @@
+import ./helpers { berg }
+
+fn summary(offer: Offer) -> Text {
+  "{offer.form.title()}: {note.names(offer.deck.notes[..offer.link])}"
+}
+
+test "after Berg's row, its reversal picks up all of the last three notes" {
+  expect after(berg().notes, berg()).map(summary) == [
+    "Shifted, up 10: F",
+    "Flipped, up 10: F",
+    "Reversed: F E♭ C♯",
+    "Flipped and reversed, up 4: C♯ E♭ F",
+  ]
+}
+
+test "one note is enough to go on from" {
+  expect after([0], berg()).map(offer => offer.deck.notes[0]) == [0, 0, 0, 0]
+}
+
+test "no deck of an offer's kind has a longer link" (seed: Int, other_seed: Int) {
+  original = deck.shuffled(seed)
+  heard = deck.shuffled(other_seed).notes
+  for offer in after(heard, original) {
+    for shift in 0..12 {
+      rival = original.transformed(Form { kind: offer.form.kind, shift })
+      for link in offer.link + 1..=3 {
+        expect rival.notes[..link].sorted() != heard[12 - link..].sorted()
+      }
+    }
+  }
+}
