@@ -71,7 +71,7 @@ fn Deck.raised(self, semitones: Shift) -> Deck {
 }
 
 fn Deck.mirrored(self, sum: Int) -> Deck {
-  require 0 <= sum < 36
+  proved require 0 <= sum < 36
 
   notes = @notes.map(note => wrapped(sum - note))
   prove every wanted in 0..size { @notes.has(wrapped(sum - wanted)) }

@@ -16,7 +16,7 @@ pub spec fn begins_with_last(deck: Deck, heard: [Note], count: Int) -> Bool {
 
 // One deck of each kind, with the longest link that the kind allows.
 pub fn after(heard: [Note], original: Deck) -> List<Offer> {
-  require not heard.is_empty()
+  proved require not heard.is_empty()
   claim result.map(offer => offer.form.kind) == Kind.all
   claim every offer in result { offer.deck == original.transformed(offer.form) }
   claim every offer in result { deck.is_transformation(offer.deck, original) }
@@ -26,7 +26,7 @@ pub fn after(heard: [Note], original: Deck) -> List<Offer> {
 }
 
 fn best_of_kind(kind: Kind, heard: [Note], original: Deck) -> Offer {
-  require not heard.is_empty()
+  proved require not heard.is_empty()
   claim result.form.kind == kind and result.deck == original.transformed(result.form)
   claim begins_with_last(result.deck, heard, result.link)
 

@@ -18,7 +18,7 @@ pub fn Pass.is_complete(self) -> Bool { @dealt() == deck.size }
 
 // Deals the cards from the next one up to position `end`.
 pub fn Pass.deal_to(edit self, end: Int) -> List<Note> {
-  require @dealt() < end <= deck.size
+  proved require @dealt() < end <= deck.size
   claim result == @deck.notes[old @dealt()..end] and @played == old @played + result
   claim @form == old @form and @deck == old @deck
 

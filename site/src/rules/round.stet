@@ -50,7 +50,7 @@ spec fn is_dealt_in_half(note: Note, pass: Pass, is_first: Bool) -> Bool {
 }
 
 pub fn Round.new(take main: Pass) -> Round {
-  require main.dealt() == 0
+  proved require main.dealt() == 0
 
   Round { main, second: none, heard: [] }
 }
@@ -59,8 +59,8 @@ pub fn Round.new(take main: Pass) -> Round {
 pub fn Round.can_seat(self) -> Bool { @main.dealt() <= half and (@second?.dealt() else 0) == 0 }
 
 pub fn Round.seat(edit self, take second: Pass?) {
-  require @can_seat()
-  require if second is some(pass) {
+  proved require @can_seat()
+  proved require if second is some(pass) {
     pass.dealt() == 0 and partners.fills_in(pass.deck, @main.deck)
   }
 
@@ -90,7 +90,7 @@ fn Round.limit(self) -> Int {
 
 // What a tap would deal. A hand with no card that it may play takes the other's, so no tap is lost.
 pub fn Round.peek(self, asked: Hand, count: Count) -> Handful {
-  require not @is_complete()
+  proved require not @is_complete()
 
   if @second is some(second)
       and second.dealt() < @limit()
@@ -102,14 +102,14 @@ pub fn Round.peek(self, asked: Hand, count: Count) -> Handful {
 }
 
 fn Round.top_of(self, pass: Pass, hand: Hand, count: Count) -> Handful {
-  require pass.dealt() < @limit()
+  proved require pass.dealt() < @limit()
 
   position = pass.dealt()
   Handful { hand, position, notes: pass.deck.notes[position..min(position + count, @limit())] }
 }
 
 pub fn Round.deal(edit self, asked: Hand, count: Count) -> Handful {
-  require not @is_complete()
+  proved require not @is_complete()
   claim result == (old self).peek(asked, count) and 1 <= result.notes.size <= count
   claim @heard == old @heard + result.notes
   claim every hand: Hand {

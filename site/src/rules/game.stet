@@ -1,0 +1,115 @@
+// One round after another, and the choices that lead from each to the next.
+import ./deck { Deck }
+import ./form { Form, Kind }
+import ./note { Note }
+import ./offers { Offer }
+import ./partners
+import ./pass { Pass }
+import ./round { Count, Hand, Handful, Round }
+
+// Decks are offered once the main hand has dealt this many cards.
+pub const offers_open_at = 9
+
+// The next round is laid out as soon as one is complete, so there's always a card to deal.
+// `next` is the main hand's deck for the round after this one. `partner` is how the second hand's
+// deck should stand to the main one, if there's to be a second hand.
+pub type Game {
+  pub readonly original: Deck,
+  pub readonly finished: List<Round> = [],
+  pub readonly round: Round,
+  pub readonly next: Form = Form {},
+  pub readonly partner: Kind? = none,
+}
+  claim not @round.is_complete() and is_from(@round, @original)
+  claim every round in @finished { round.is_complete() and is_from(round, @original) }
+
+spec fn is_from(round: Round, original: Deck) -> Bool {
+  round.main.deck == original.transformed(round.main.form)
+    and if round.second is some(second) { second.deck == original.transformed(second.form) }
+}
+
+// Every note that a hand has played, pass after pass.
+pub spec fn Game.played(self, hand: Hand) -> [Note] {
+  @finished.flat_map(round => round.played(hand)) + @round.played(hand)
+}
+
+pub fn Game.new(take original: Deck) -> Game {
+  Game { round: Round(Pass(Form {}, original)), original }
+}
+
+pub fn Game.deal(edit self, asked: Hand, count: Count) -> Handful {
+  claim result == (old @round).peek(asked, count)
+  claim every hand: Hand {
+    @played(hand) == old @played(hand) + if hand == result.hand { result.notes } else { [] }
+  }
+
+  claim if @finished.size > old @finished.size { @round.main.form == old @next }
+
+  handful = @round.deal(asked, count)
+  if @round.is_complete() {
+    @finished.push(replace(edit @round, lay_out(@next, @partner, @original)))
+  }
+
+  handful
+}
+
+fn lay_out(main: Form, partner: Kind?, original: Deck) -> Round {
+  var round = Round(Pass(main, original))
+  round.seat(second_pass(main, partner, original))
+  round
+}
+
+fn second_pass(main: Form, partner: Kind?, original: Deck) -> Pass? {
+  found = try partners.find(try partner, main, original)
+  Pass(found.form, original)
+}
+
+// Whether a round has just ended, and no card of the next has been dealt.
+pub fn Game.is_between_rounds(self) -> Bool { @round.heard.is_empty() and not @finished.is_empty() }
+
+// The round that was last heard from.
+pub fn Game.latest(self) -> read Round {
+  if @is_between_rounds() { @finished[@finished.size - 1] } else { @round }
+}
+
+// The offers stay open from near the end of a pass until the next one's first card.
+pub fn Game.offers(self) -> List<Offer> {
+  claim result.size == if @round.main.dealt() >= 9 or @is_between_rounds() { 4 } else { 0 }
+  claim every offer in result { deck.is_transformation(offer.deck, @original) }
+  claim every offer in result {
+    offers.begins_with_last(offer.deck, @latest().heard, offer.link)
+  }
+
+  latest = @latest()
+  if latest.main.dealt() < offers_open_at { return [] }
+  offers.after(latest.heard, @original)
+}
+
+// Takes the offer of this kind for the next pass, or with none, keeps the same deck.
+pub fn Game.choose(edit self, kind: Kind?) {
+  claim every hand: Hand { @played(hand) == old @played(hand) }
+  claim every offer in old @offers() {
+    if kind == offer.form.kind { @next == offer.form }
+  }
+
+  claim if old @is_between_rounds() { @round.main.form == @next }
+
+  offered = @offers().map(offer => offer.form)
+  @next = offered.first_where(form => kind == form.kind) else @latest().main.form
+  if @is_between_rounds() { @round = lay_out(@next, @partner, @original) }
+}
+
+// Asks for a second hand, or for none. If it's too late for this round, that waits for the next.
+pub fn Game.invite(edit self, partner: Kind?) {
+  claim every hand: Hand { @played(hand) == old @played(hand) }
+
+  second = second_pass(@round.main.form, partner, @original)
+  if partner is not none and second is none { return }
+  @partner = partner
+  if @round.can_seat() { @round.seat(second) }
+}
+
+// How the second hand that's playing now stands to the main one.
+pub fn Game.seated(self) -> Kind? {
+  @round.second.map(second => second.form.kind.then(@round.main.form.kind))
+}

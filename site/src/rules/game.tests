@@ -1,0 +1,72 @@
+import ./helpers { berg, schoenberg }
+
+fn deal_singly(edit game: Game, taps: Int) {
+  for _ in 0..taps { _ = game.deal(:main, 1) }
+}
+
+test "offers open at the ninth card, and close at the next pass's first" {
+  var game = Game(berg())
+  deal_singly(edit game, 8)
+  expect game.offers().is_empty()
+  deal_singly(edit game, 1)
+  expect game.offers().size == 4
+  deal_singly(edit game, 3)
+  expect game.offers().size == 4
+  deal_singly(edit game, 1)
+  expect game.offers().is_empty()
+}
+
+test "a deck that's chosen early waits for the pass to end, and then repeats" {
+  var game = Game(berg())
+  deal_singly(edit game, 9)
+  game.choose(:shifted)
+  expect note.names(game.deal(:main, 6).notes) == "C♯ E♭ F"
+  expect note.names(game.deal(:main, 3).notes) == "A♭ B E♭"
+  deal_singly(edit game, 9)
+  expect note.names(game.deal(:main, 3).notes) == "A♭ B E♭"
+}
+
+test "between passes, a choice is laid out at once and can be taken back" {
+  var game = Game(berg())
+  deal_singly(edit game, 12)
+  game.choose(:reversed)
+  expect note.names(game.round.main.deck.notes[..3]) == "F E♭ C♯"
+  game.choose(none)
+  expect game.round.main.deck == berg()
+}
+
+test "a second hand that's asked for late joins at the next pass, and follows its deck" {
+  var game = Game(schoenberg())
+  deal_singly(edit game, 7)
+  game.invite(:flipped)
+  expect game.seated() is none
+  deal_singly(edit game, 5)
+  expect game.round.second?.form == Form { kind: :flipped, shift: 5 }
+  game.choose(:reversed)
+  expect game.round.second?.form == Form { kind: :both, shift: 5 }
+  expect game.seated() == Kind.flipped
+}
+
+test "a partner that doesn't exist can't be asked for" {
+  var game = Game(schoenberg())
+  game.invite(:reversed)
+  game.invite(:shifted)
+  expect game.partner == Kind.reversed and game.seated() == Kind.reversed
+}
+
+type Turn = deal(Hand, Count) | choose(Kind?) | invite(Kind?)
+
+test "whatever is done, each twelve notes in a row are all twelve" (seed: Int, turns: List<Turn>) {
+  var game = Game(deck.shuffled(seed)), heard = List<Note>()
+
+  // Going through the turns several times reaches the later passes.
+  for turn in turns + turns + turns {
+    match turn {
+      :deal(hand, count) => heard += game.deal(hand, count).notes
+      :choose(kind) => game.choose(kind)
+      :invite(kind) => game.invite(kind)
+    }
+  }
+
+  for twelve in heard.chunks(12) { expect Set.of(twelve).size == twelve.size }
+}
