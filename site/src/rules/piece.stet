@@ -1,0 +1,92 @@
+// A piece is a deck and the steps that were played on it. Its chords follow from those, so playing
+// the steps again gives the same music.
+import ./deck { Deck }
+import ./form { Form, Kind }
+import ./game { Game }
+import ./note { Note }
+import ./pitch { Octave, Pitch, Voicing }
+import ./round { Count, Hand, Handful }
+
+// One of the places that can be pressed.
+pub data Key { hand: Hand, count: Count, octave: Octave }
+
+pub const counts: List<Count> = [1, 2, 3, 4, 6]
+
+pub type Move = press(Key) | lift(Key) | choose(Kind?) | invite(Kind?) | voice(Voicing)
+
+// Times are in milliseconds. A note has died away by the end of the longest wait.
+pub const longest_wait = 8000
+
+pub type Wait = Int where 0 <= it <= longest_wait
+
+// `wait` is the time since the step before.
+pub data Step { wait: Wait = 0, move: Move }
+
+// What one press sounded. `form` is the deck that it came from, and `end` is none while it's held.
+pub type Chord {
+  pub readonly handful: Handful,
+  pub readonly pitches: List<Pitch>,
+  pub readonly form: Form,
+  pub readonly start: Int,
+  pub readonly end: Int? = none,
+}
+  claim @pitches.map(pitch.note_of) == @handful.notes
+
+// `held` has the position in `chords` of the one that each key is holding.
+pub type Piece {
+  pub readonly game: Game,
+  pub readonly voicing: Voicing = :close,
+  pub readonly steps: List<Step> = [],
+  pub readonly chords: List<Chord> = [],
+  pub readonly held: Map<Key, Int> = Map(),
+  pub readonly time: Int = 0,
+}
+  // The chords have every note that was dealt, in order, and no others.
+  claim every hand: Hand {
+    @chords.flat_map(chord => notes_by(hand, chord)) == @game.played(hand)
+  }
+  claim every _, position in @held { 0 <= position < @chords.size }
+
+spec fn notes_by(hand: Hand, chord: Chord) -> [Note] {
+  if chord.handful.hand == hand { chord.handful.notes } else { [] }
+}
+
+pub fn Piece.new(take original: Deck) -> Piece { Piece { game: Game(original) } }
+
+pub fn Piece.apply(edit self, step: Step) {
+  @steps.push(step)
+  @time += step.wait
+  match step.move {
+    :press(key) => @press(key)
+    :lift(key) => @lift(key)
+    :choose(kind) => @game.choose(kind)
+    :invite(partner) => @game.invite(partner)
+    :voice(voicing) => @voicing = voicing
+  }
+}
+
+// The chord that a key would sound if it were pressed now.
+pub fn Piece.preview(self, key: Key) -> Chord {
+  round = @game.round
+  handful = round.peek(key.hand, key.count)
+  form = if handful.hand == :second { round.second?.form } else { none }
+  Chord {
+    pitches: pitch.voice(handful.notes, key.octave, @voicing),
+    handful,
+    form: form else round.main.form,
+    start: @time,
+  }
+}
+
+fn Piece.press(edit self, key: Key) {
+  @lift(key)
+  chord = @preview(key)
+  _ = @game.deal(key.hand, key.count)
+  @held[key] = @chords.size
+  @chords.push(chord)
+}
+
+fn Piece.lift(edit self, key: Key) {
+  position = @held.swap_remove(key) else return
+  @chords[position].end = @time
+}

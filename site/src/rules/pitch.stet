@@ -1,0 +1,52 @@
+// Where a handful's notes are placed on the piano.
+import ./note { Note }
+
+// Middle C is at the bottom of octave 4.
+pub type Octave = Int where 2 <= it <= 6
+
+pub const octaves_from_top: List<Octave> = [6, 5, 4, 3, 2]
+
+// A pitch is a MIDI note number, so middle C is 60.
+pub type Pitch = Int where lowest <= it <= highest
+
+pub const lowest = 36
+pub const highest = 95
+
+// A close chord stays inside its octave. A spread one is stacked upward in the deck's order.
+pub type Voicing = close | spread
+
+pub fn note_of(pitch: Pitch) -> Note { pitch % 12 }
+
+pub fn octave_of(pitch: Pitch) -> Octave { pitch / 12 - 1 }
+
+pub fn name(pitch: Pitch) -> Text { "{note.name(note_of(pitch))}{octave_of(pitch)}" }
+
+pub fn voice(notes: [Note], octave: Octave, voicing: Voicing) -> List<Pitch> {
+  claim result.map(note_of) == notes
+  claim every i, pitch in result {
+    if i == 0 or voicing == :close {
+      octave_of(pitch) == octave
+    } else {
+      octave_of(pitch) >= octave
+    }
+  }
+
+  var pitches = List<Pitch>()
+  for note in notes {
+    stacked = if voicing == :spread { next_above(pitches.last(), note) } else { none }
+    pitches.push(stacked else (12 * (octave + 1) + note))
+  }
+
+  pitches
+}
+
+// This is none at the top of the piano, where a spread chord starts again from its own octave.
+fn next_above(below: Pitch?, note: Note) -> Pitch? {
+  start = try below
+  Pitch.of(start + (note - start).floor_mod(12))
+}
+
+expect voice([7, 10, 2], 4, :close).map(name) == ["G4", "B♭4", "D4"]
+expect voice([7, 10, 2, 0], 2, :spread).map(name) == ["G2", "B♭2", "D3", "C4"]
+expect voice([7, 2, 0, 4], 5, :spread).map(name) == ["G5", "D6", "C5", "E5"]
+expect voice([0, 9], 4, :close) == [60, 69]
