@@ -1,0 +1,51 @@
+// The piece that's being played, and the fingers that are playing it.
+import ./rules/deck
+import ./rules/piece { Key, Move, Piece, Step, Wait, longest_wait }
+
+// A longer silence than this is shortened, so stopping to think leaves no hole in the piece.
+const longest_rest = 2000
+
+pub type Finger = pointer(id: Int) | keyboard(code: Text)
+
+pub var piece = Piece(deck.shuffled(Random.below(1 << 50)))
+
+// The key that the mouse is over.
+pub var aim: Key? = none
+
+var fingers = Map<Finger, Key>()
+var last_step_at = Clock.monotonic()
+
+pub fn aim_at(key: Key?) { @aim = key }
+
+pub fn key_under(finger: Finger) -> Key? { @fingers.get(finger) }
+
+pub fn press(finger: Finger, key: Key) {
+  lift(finger)
+  @fingers[finger] = key
+  record(:press(key))
+}
+
+pub fn lift(finger: Finger) {
+  key = @fingers.swap_remove(finger) else return
+  if not @fingers.values().has(key) { record(:lift(key)) }
+}
+
+fn record(move: Move) {
+  @piece.apply(Step { wait: wait_so_far(), move })
+  @last_step_at = Clock.monotonic()
+}
+
+// How much of the piece's time has passed since its last step.
+fn wait_so_far() -> Wait {
+  if @piece.chords.is_empty() { return 0 }
+  limit = if @piece.held.is_empty() { longest_rest } else { longest_wait }
+  (Clock.monotonic() - @last_step_at).ms().clamp(0, limit)
+}
+
+// A key that's let go in another window is never reported.
+task lift_all_on_blur {
+  loop {
+    await Window.wait_for(["blur"])
+    for finger in @fingers.keys() { lift(finger) }
+  }
+}

@@ -1,0 +1,66 @@
+.pad {
+  display: grid;
+  grid-template-rows: var(--stage-top) minmax(0, 1fr);
+  background: var(--ebony);
+  user-select: none;
+}
+
+header {
+  display: grid;
+  grid-template-columns: repeat(5, 1fr);
+  align-content: center;
+  border-bottom: 4px solid var(--hand);
+  text-align: center;
+  white-space: nowrap;
+}
+
+h2 { grid-column: 1 / -1; line-height: 1.3; }
+small { font-size: 0.7rem; line-height: 1.3; }
+
+.keys {
+  display: grid;
+  grid-template: repeat(5, minmax(0, 1fr)) / repeat(5, minmax(0, 1fr));
+  touch-action: none;
+}
+
+/* Lower keys are darker. */
+button {
+  position: relative;
+  display: grid;
+  place-items: center;
+  min-height: 0;
+  padding: 0;
+  border: 1px solid var(--ebony);
+  border-radius: 5px;
+  background: color-mix(in oklab, #fffcf2 calc((var(--octave) - 2) * 25%), #cbbd9c);
+  box-shadow: inset 0 -4px 0 #0002;
+  color: var(--hand);
+  cursor: pointer;
+  transition: background 0.35s;
+}
+
+button.aimed { background: color-mix(in oklab, var(--hand) 18%, #fffcf2); transition: none; }
+
+button.down {
+  background: var(--hand);
+  box-shadow: inset 0 3px 6px #0006;
+  transition: none;
+}
+
+button:focus-visible { outline: 3px solid var(--hand); outline-offset: -5px; }
+button.beckons { animation: beckon 1.6s ease-in-out infinite; }
+
+@keyframes beckon { 50% { background: var(--brass); } }
+
+.fan { display: grid; margin-top: -6px; pointer-events: none; }
+
+i {
+  grid-area: 1 / 1;
+  width: 12px;
+  height: 17px;
+  border: 1px solid #fffcf2;
+  border-radius: 2.5px;
+  background: var(--hand);
+  transform-origin: 50% 150%;
+  rotate: calc((var(--place) - (var(--count) - 1) / 2) * 15deg);
+}
