@@ -1,6 +1,9 @@
+import ./audio/speaker { Speaker, WebAudio }
 import ./session
 import ./views/cards { Decks }
 import ./views/pad { Pad }
+
+with Speaker = WebAudio {}
 
 view Page() {
   <main

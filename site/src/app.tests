@@ -1,7 +1,7 @@
 import test_tabs { css, open_tab }
-import ./helpers { cards, deal }
+import ./helpers { Silence, cards, deal, heard }
 
-with test_tabs
+with test_tabs, Speaker = Silence {}
 
 test "the page opens on twelve different cards, and taps deal them from the left" {
   tab = open_tab("/")
@@ -46,4 +46,13 @@ test "a key can be pressed without a pointer, and comes up by itself" {
   expect tab.count(css(".dealt")) == 1 and tab.count(css(".down")) == 1
   test_tabs.wait(400ms)
   expect tab.count(css(".down")) == 0
+}
+
+test "the dealt cards are sounded in the octave that was pressed" {
+  tab = open_tab("/")
+  names = tab.texts(css(".deck li"))
+  deal(tab, 1, octave: 6)
+  deal(tab, 2, octave: 2)
+  expect heard() == ["{names[0]}6", "{names[1]}2 {names[2]}2"]
+  expect Speaker.damp.calls.size == 2
 }

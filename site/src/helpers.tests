@@ -1,4 +1,7 @@
 import test_tabs { BrowserTab, css }
+import ./audio/speaker { Speaker }
+import ./rules/piece { Key }
+import ./rules/pitch { Pitch }
 
 pub fn deal(tab: BrowserTab, count: Int, octave: Int = 4, hand: Str = "Main") {
   tab.click("{hand} hand: {count.with_noun("card", "cards")}, octave {octave}")
@@ -7,4 +10,16 @@ pub fn deal(tab: BrowserTab, count: Int, octave: Int = 4, hand: Str = "Main") {
 // The names on the cards that match, such as "G B♭ D".
 pub fn cards(tab: BrowserTab, which: Str = "", hand: Str = "main") -> Text {
   tab.texts(css(".deck.{hand}-hand li{which}")).join(" ")
+}
+
+pub data Silence {}
+
+pub Silence is Speaker {
+  fn strike(self, _key: Key, _pitches: [Pitch]) {}
+  fn damp(self, _key: Key) {}
+}
+
+// Each chord that has been sent to the speaker, such as "G4 B♭4".
+pub fn heard() -> List<Text> {
+  Speaker.strike.calls.map(call => call.args.pitches.map(pitch.name).join(" "))
 }

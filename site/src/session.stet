@@ -1,4 +1,5 @@
 // The piece that's being played, and the fingers that are playing it.
+import ./audio/speaker
 import ./rules/deck
 import ./rules/piece { Key, Move, Piece, Step, Wait, longest_wait }
 
@@ -33,6 +34,7 @@ pub fn lift(finger: Finger) {
 fn record(move: Move) {
   @piece.apply(Step { wait: wait_so_far(), move })
   @last_step_at = Clock.monotonic()
+  speaker.sound(move, @piece)
 }
 
 // How much of the piece's time has passed since its last step.
