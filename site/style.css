@@ -51,7 +51,7 @@ body {
 
 .stage {
   display: flex;
-  justify-content: end;
+  gap: 5px;
   overflow: hidden;
   border: 5px solid var(--ebony);
   border-radius: 12px;
@@ -60,6 +60,25 @@ body {
 }
 
 .stage .pad { flex: 0 0 clamp(230px, 26%, 360px); }
+
+.welcome {
+  position: absolute;
+  inset: 0;
+  display: grid;
+  place-content: center;
+  justify-items: center;
+  gap: 10px;
+  padding: 12px 36px;
+  text-align: center;
+}
+
+.welcome p { max-width: 27em; margin: 0; color: #554a2e; text-wrap: balance; }
+.welcome b { color: var(--red); }
+
+.welcome p:first-child {
+  color: var(--ebony);
+  font: italic clamp(1.15rem, 2.4vw, 1.9rem) / 1.15 var(--font-heading);
+}
 
 @media (prefers-reduced-motion: reduce) {
   .piano * { animation: none !important; transition: none !important; }

@@ -2,6 +2,7 @@ import ./audio/speaker { Speaker, WebAudio }
 import ./session
 import ./views/cards { Decks }
 import ./views/pad { Pad }
+import ./views/roll { Roll }
 
 with Speaker = WebAudio {}
 
@@ -18,6 +19,24 @@ view Page() {
       </hgroup>
     </header>
     <div class="table-top"><Decks piece={session.piece}/></div>
-    <div class="stage"><Pad hand={:main} piece={session.piece}/></div>
+    <div class="stage">
+      <Roll piece={session.piece} playhead={session.playhead}>
+        if session.piece.chords.is_empty() { <Welcome/> }
+      </Roll>
+      <Pad hand={:main} piece={session.piece}/>
+    </div>
   </main>
+}
+
+view Welcome() {
+  <div class="welcome">
+    <p>"The deck chooses the notes. You choose the rest."</p>
+    <p>
+      "Tap the keys to deal. Tap "
+      <b>"higher"</b>
+      " for a higher octave, and "
+      <b>"further right"</b>
+      " for a bigger chord. Hold a key to let it ring."
+    </p>
+  </div>
 }

@@ -10,6 +10,9 @@ pub type Finger = pointer(id: Int) | keyboard(code: Text)
 
 pub var piece = Piece(deck.shuffled(Random.below(1 << 50)))
 
+// How far the piece has got, in milliseconds.
+pub var playhead = 0
+
 // The key that the mouse is over.
 pub var aim: Key? = none
 
@@ -34,14 +37,30 @@ pub fn lift(finger: Finger) {
 fn record(move: Move) {
   @piece.apply(Step { wait: wait_so_far(), move })
   @last_step_at = Clock.monotonic()
+  @playhead = @piece.time
   speaker.sound(move, @piece)
 }
 
 // How much of the piece's time has passed since its last step.
 fn wait_so_far() -> Wait {
-  if @piece.chords.is_empty() { return 0 }
-  limit = if @piece.held.is_empty() { longest_rest } else { longest_wait }
-  (Clock.monotonic() - @last_step_at).ms().clamp(0, limit)
+  (Clock.monotonic() - @last_step_at).ms().clamp(0, @wait_limit)
+}
+
+live wait_limit: Wait = if @piece.chords.is_empty() {
+  0
+} else if @piece.held.is_empty() {
+  longest_rest
+} else {
+  longest_wait
+}
+
+task move_playhead {
+  run while @playhead < @piece.time + @wait_limit
+
+  loop {
+    _ = await Window.next_frame()
+    @playhead = @piece.time + wait_so_far()
+  }
 }
 
 // A key that's let go in another window is never reported.

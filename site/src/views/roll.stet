@@ -1,0 +1,75 @@
+// The piano roll, on which the piece drifts left as it's played.
+import ../rules/note
+import ../rules/piece { Chord, Piece }
+import ../rules/pitch { Pitch, octaves_from_top }
+import ../session
+import ./engraving { Mark, across, down }
+
+// Notes appear this many pixels from the right edge.
+const margin = 110.0
+
+pub view Roll(piece: Piece, playhead: Int, children: view()) {
+  live marks = engraving.marks(piece.chords, piece.time)
+
+  <section class="roll" aria-label="Piano roll">
+    <div class="paper">
+      for octave in octaves_from_top { <div class="octave" aria-hidden="true">"C{octave}"</div> }
+      <svg role="img" aria-label="{piece.chords.size.with_noun("handful", "handfuls")} played">
+        <svg x="100%">
+          <g class="played" transform="translate({-margin - across(playhead)} 0)">
+            for mark in @marks { <Thread mark={mark}/> }
+            for mark in @marks {
+              <Sounded chord={mark.chord} until={mark.chord.end else playhead}/>
+            }
+          </g>
+          if session.aim is some(key) and not piece.held.has(key) {
+            ghost = piece.preview(key)
+            <g class="ghost {ghost.handful.hand.name}-hand">
+              <Heads pitches={ghost.pitches} x={24.0 - margin}/>
+            </g>
+          }
+        </svg>
+      </svg>
+    </div>
+    children()
+  </section>
+}
+
+// A main pass begins with a bar line, and any other chord is joined to the one before it.
+view Thread(mark: Mark) {
+  live x = across(mark.chord.start)
+  live handful = mark.chord.handful
+
+  if mark.from is some((time, from)) {
+    <line
+      class="thread {@handful.hand.name}-hand"
+      x1={across(time)}
+      y1="{down(from)}%"
+      x2={@x}
+      y2="{down(mark.chord.pitches[0])}%"
+    />
+  } else if @handful.hand == :main and @handful.position == 0 {
+    <line class="bar" x1={@x - 14.0} x2={@x - 14.0} y1="-30" y2="100%"/>
+    <text class="bar-title" x={@x - 8.0} y="-14">{mark.chord.form.title()}</text>
+  }
+}
+
+view Sounded(chord: Chord, until: Int) {
+  live x = across(chord.start)
+
+  <g class="chord {chord.handful.hand.name}-hand" class.held={chord.end is none}>
+    for sounded in chord.pitches {
+      <line class="tail" x1={@x} x2={across(until)} y1="{down(sounded)}%" y2="{down(sounded)}%"/>
+    }
+    <Heads pitches={chord.pitches} x={@x}/>
+  </g>
+}
+
+view Heads(pitches: List<Pitch>, x: F64) {
+  for head in engraving.heads(pitches) {
+    y = down(head.pitch)
+    <circle class="ripple" cx={x + head.offset} cy="{y}%" r="9.5"/>
+    <circle class="head" cx={x + head.offset} cy="{y}%" r="9.5"/>
+    <text x={x + head.offset} y="{y}%">{note.name(pitch.note_of(head.pitch))}</text>
+  }
+}

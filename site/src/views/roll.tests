@@ -1,0 +1,95 @@
+import test_tabs { BrowserTab, css, open_tab, wait }
+import ../audio/speaker { Speaker }
+import ../helpers { Silence, deal, heard }
+
+with test_tabs, Speaker = Silence {}
+
+const single = "Main hand: 1 card, octave 4"
+
+fn middle_of_head(tab: BrowserTab, chord: Int) -> (F64, F64) {
+  box = tab.bounding_boxes(css(".chord .head"))[chord]
+  (box.x + box.width / 2.0, box.y + box.height / 2.0)
+}
+
+test "the roll shows each note that was heard, level with the key that played it" {
+  tab = open_tab("/")
+  expect tab.count(css(".welcome")) == 1
+  for chord, octave in [6, 2, 4] {
+    deal(tab, 1, octave: octave)
+    key = tab.bounding_box("Main hand: 1 card, octave {octave}")
+    expect key.y < middle_of_head(tab, chord).1 < key.y + key.height
+    expect "{tab.texts(css(".chord text"))[chord]}{octave}" == heard()[chord]
+  }
+
+  expect tab.count(css(".welcome")) == 0
+}
+
+test "notes are spaced by their rhythm, but a long silence counts as two seconds" {
+  tab = open_tab("/")
+  deal(tab, 1)
+  wait(1s)
+  deal(tab, 1)
+  wait(1m)
+  deal(tab, 1)
+  expect (middle_of_head(tab, 1).0 - middle_of_head(tab, 0).0).is_near(75.0, 5.0)
+  expect (middle_of_head(tab, 2).0 - middle_of_head(tab, 1).0).is_near(150.0, 5.0)
+}
+
+test "a note's tail is as long as its key was held" {
+  tab = open_tab("/")
+  tab.hover(single)
+  tab.pointer_down()
+  wait(3s)
+  tab.pointer_up()
+  wait(1s)
+  length = tab.attribute(css(".tail"), "x2")?.to_float() else 0.0
+  expect length.is_near(225.0, 5.0)
+}
+
+test "each pass has a bar line, and a thread through its own chords" {
+  tab = open_tab("/")
+  for count in [4, 4, 4, 6] { deal(tab, count) }
+  expect tab.texts(css(".bar-title")) == ["Original", "Original"]
+  expect tab.count(css(".thread")) == 2
+}
+
+test "the outline under the pointer is the chord that a press then plays" {
+  tab = open_tab("/")
+  tab.hover("Main hand: 3 cards, octave 5")
+  outline = tab.texts(css(".ghost text"))
+  deal(tab, 3, octave: 5)
+  expect outline.size == 3 and tab.texts(css(".chord text")) == outline
+}
+
+test "sliding across the keys deals from each, but a wobble over an edge doesn't" {
+  tab = open_tab("/")
+  keys = tab.bounding_box(css(".keys"))
+  edge = keys.height / 5.0
+  tab.point_at(css(".keys"), 20.0, edge - 3.0)
+  tab.pointer_down()
+  tab.point_at(css(".keys"), 20.0, edge + 3.0)
+  expect heard().size == 1
+  tab.point_at(css(".keys"), 20.0, edge * 1.5)
+  tab.point_at(css(".keys"), 20.0, edge * 2.5)
+  expect heard().map(name => name[name.size - 1] - '0') == [6, 5, 4]
+  expect tab.count(css(".down")) == 1
+}
+
+test "two fingers hold two chords, and an interruption lets go of both" {
+  tab = open_tab("/")
+  tab.finger_down(single, 10.0, 10.0)
+  tab.finger_down("Main hand: 3 cards, octave 2", 10.0, 10.0, finger: 2)
+  expect tab.count(css(".chord.held")) == 2
+  tab.cancel_touch()
+  expect tab.count(css(".chord.held")) == 0 and Speaker.damp.calls.size == 2
+}
+
+test "a key under two fingers stays down until both are lifted" {
+  tab = open_tab("/")
+  tab.finger_down(single, 10.0, 10.0)
+  tab.finger_down(single, 30.0, 30.0, finger: 2)
+  tab.finger_up()
+  expect heard().size == 2 and tab.count(css(".down")) == 1
+  tab.finger_up(finger: 2)
+  expect tab.count(css(".down")) == 0
+}
