@@ -41,11 +41,6 @@ body {
 .piano section h2 { font: 600 0.9rem var(--font-sans); }
 .piano section small { color: var(--soft); font-weight: 400; }
 
-.masthead { display: flex; flex-wrap: wrap; align-items: center; gap: 8px 16px; }
-.masthead hgroup { margin-inline-end: auto; }
-.masthead h1 { font: 600 1.7rem / 1.1 var(--font-heading); letter-spacing: 0; }
-.masthead p { margin: 0; color: var(--soft); font-size: 0.85rem; }
-
 .table-top { display: flex; gap: 24px; }
 .table-top > :last-child { flex: 1; }
 

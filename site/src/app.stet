@@ -1,8 +1,11 @@
+import widgets/toasts
+import widgets/tooltips
 import ./audio/speaker { Speaker, WebAudio }
 import ./session
 import ./views/cards { Decks }
 import ./views/pad { Pad }
 import ./views/roll { Roll }
+import ./views/masthead { Masthead }
 
 with Speaker = WebAudio {}
 
@@ -12,12 +15,7 @@ view Page() {
     on.pointerup={session.lift(:pointer(event.id))}
     on.pointercancel={session.lift(:pointer(event.id))}
   >
-    <header class="masthead">
-      <hgroup>
-        <h1>"Twelve Card Piano"</h1>
-        <p>"No note returns until all twelve are played."</p>
-      </hgroup>
-    </header>
+    <Masthead/>
     <div class="table-top"><Decks piece={session.piece}/></div>
     <div class="stage">
       <Roll piece={session.piece} playhead={session.playhead}>
@@ -25,6 +23,8 @@ view Page() {
       </Roll>
       <Pad hand={:main} piece={session.piece}/>
     </div>
+    <toasts.ToastList/>
+    <tooltips.Tooltips/>
   </main>
 }
 

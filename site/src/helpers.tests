@@ -3,6 +3,9 @@ import ./audio/speaker { Speaker }
 import ./rules/piece { Key }
 import ./rules/pitch { Pitch }
 
+// G B♭ D F♯ A C, E A♭ B C♯ E♭ F.
+pub const berg = "/#7a269048b135"
+
 pub fn deal(tab: BrowserTab, count: Int, octave: Int = 4, hand: Str = "Main") {
   tab.click("{hand} hand: {count.with_noun("card", "cards")}, octave {octave}")
 }

@@ -19,6 +19,12 @@ pub var aim: Key? = none
 var fingers = Map<Finger, Key>()
 var last_step_at = Clock.monotonic()
 
+pub fn start(take other: Piece) {
+  lift_all()
+  @playhead = other.time
+  @piece = other
+}
+
 pub fn aim_at(key: Key?) { @aim = key }
 
 pub fn key_under(finger: Finger) -> Key? { @fingers.get(finger) }
@@ -32,6 +38,10 @@ pub fn press(finger: Finger, key: Key) {
 pub fn lift(finger: Finger) {
   key = @fingers.swap_remove(finger) else return
   if not @fingers.values().has(key) { record(:lift(key)) }
+}
+
+pub fn lift_all() {
+  for finger in @fingers.keys() { lift(finger) }
 }
 
 fn record(move: Move) {
@@ -67,6 +77,6 @@ task move_playhead {
 task lift_all_on_blur {
   loop {
     await Window.wait_for(["blur"])
-    for finger in @fingers.keys() { lift(finger) }
+    lift_all()
   }
 }

@@ -1,0 +1,42 @@
+import test_tabs { css, open_tab, wait }
+import ./audio/speaker { Speaker }
+import ./helpers { Silence, berg, cards, deal, heard }
+
+with test_tabs, Speaker = Silence {}
+
+test "a reload keeps the deck and what was played, and sounds none of it" {
+  tab = open_tab("/")
+  deal(tab, 4)
+  (deck, dealt) = (cards(tab), cards(tab, ".dealt"))
+  wait(1s)
+  tab.reload()
+  expect cards(tab) == deck and cards(tab, ".dealt") == dealt
+  expect tab.count(css(".chord")) == 1 and heard().size == 1
+}
+
+test "a copied link has even the latest tap, and a friend can go on from there" {
+  tab = open_tab(berg)
+  deal(tab, 3)
+  tab.click("Copy link")
+  (_, fragment) = (tab.copied() else "").cut('#')
+  expect tab.copied()?.starts_with("http") == true
+  friend = open_tab("/#{fragment else ""}", browser: "friend")
+  expect cards(friend, ".dealt") == "G B♭ D"
+  deal(friend, 1)
+  expect heard() == ["G4 B♭4 D4", "F♯4"]
+}
+
+test "a damaged link is reported, and leaves a deck to play" {
+  tab = open_tab("/#777777777777")
+  expect tab.is_visible("That link is damaged, so it couldn't be opened.")
+  expect Set.of(tab.texts(css(".deck li"))).size == 12
+}
+
+test "saving the piece disturbs neither the focus nor a key that's held" {
+  tab = open_tab(berg)
+  tab.hover("Main hand: 1 card, octave 4")
+  tab.pointer_down()
+  wait(2s)
+  expect tab.address() != berg
+  expect tab.count(css(".down")) == 1 and tab.is_focused("Main hand: 1 card, octave 4")
+}

@@ -1,0 +1,9 @@
+.masthead { display: flex; flex-wrap: wrap; align-items: center; gap: 8px 18px; }
+hgroup { margin-inline-end: auto; }
+h1 { font: 600 1.7rem / 1.1 var(--font-heading); letter-spacing: 0; }
+p { margin: 0; color: var(--soft); font-size: 0.85rem; }
+
+.tools { display: flex; gap: 6px; }
+
+button:not(.primary) { border-color: #fff3; background: #0003; color: var(--ivory); }
+button:not(.primary):enabled:hover { background: #fff2; }
