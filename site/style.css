@@ -27,7 +27,7 @@ body {
 
 .piano {
   display: grid;
-  grid-template-rows: auto 160px minmax(290px, 1fr);
+  grid-template-rows: auto 160px minmax(290px, 1fr) auto;
   grid-template-columns: minmax(0, 1fr);
   gap: 16px;
   max-width: 1400px;
@@ -55,6 +55,28 @@ body {
 }
 
 .stage .pad { flex: 0 0 clamp(230px, 26%, 360px); }
+
+.panel { display: grid; gap: 8px; align-content: start; min-width: 0; }
+.panel > header { display: flex; flex-wrap: wrap; align-items: baseline; gap: 0 10px; line-height: 20px; }
+
+/* A deck that can be picked. */
+.tile {
+  display: grid;
+  padding: 6px 8px;
+  border-radius: 9px;
+  background: var(--ivory);
+  color: var(--ebony);
+  text-align: start;
+}
+
+.tile strong { font-size: 0.8rem; line-height: 1.15; }
+button.tile { box-shadow: 0 3px 8px #0005; cursor: pointer; }
+button.tile:hover { background: #fffdf6; }
+button.tile[aria-pressed="true"] { background: var(--hand); color: #fffdf6; box-shadow: 0 0 0 2px var(--ivory); }
+
+.tile .notes { display: grid; grid-template-columns: repeat(6, minmax(0, 1fr)); gap: 1px; }
+.tile .notes > span { border-radius: 3px; font-size: 0.72rem; line-height: 1.5; text-align: center; }
+.tile .notes > .linked { background: var(--brass); color: var(--ebony); font-weight: 700; }
 
 .welcome {
   position: absolute;

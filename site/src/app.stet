@@ -5,6 +5,8 @@ import ./session
 import ./views/cards { Decks }
 import ./views/pad { Pad }
 import ./views/roll { Roll }
+import ./views/dial { Dial }
+import ./views/next_deck { NextDeck }
 import ./views/masthead { Masthead }
 
 with Speaker = WebAudio {}
@@ -16,13 +18,17 @@ view Page() {
     on.pointercancel={session.lift(:pointer(event.id))}
   >
     <Masthead/>
-    <div class="table-top"><Decks piece={session.piece}/></div>
+    <div class="table-top">
+      <Dial round={session.piece.game.round}/>
+      <Decks piece={session.piece}/>
+    </div>
     <div class="stage">
       <Roll piece={session.piece} playhead={session.playhead}>
         if session.piece.chords.is_empty() { <Welcome/> }
       </Roll>
       <Pad hand={:main} piece={session.piece}/>
     </div>
+    <div class="choices"><NextDeck game={session.piece.game}/></div>
     <toasts.ToastList/>
     <tooltips.Tooltips/>
   </main>

@@ -1,6 +1,7 @@
 // The piece that's being played, and the fingers that are playing it.
 import ./audio/speaker
 import ./rules/deck
+import ./rules/form { Kind }
 import ./rules/piece { Key, Move, Piece, Step, Wait, longest_wait }
 
 // A longer silence than this is shortened, so stopping to think leaves no hole in the piece.
@@ -43,6 +44,9 @@ pub fn lift(finger: Finger) {
 pub fn lift_all() {
   for finger in @fingers.keys() { lift(finger) }
 }
+
+// A choice makes no sound, so it takes up none of the piece's time.
+pub fn choose(kind: Kind?) { @piece.apply(Step { move: :choose(kind) }) }
 
 fn record(move: Move) {
   @piece.apply(Step { wait: wait_so_far(), move })

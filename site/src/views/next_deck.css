@@ -1,0 +1,26 @@
+.next-deck { --hand: var(--red); }
+.open h2 { color: var(--brass); }
+.open header small { color: var(--ivory); }
+
+.chosen { margin-inline-start: auto; font-size: 0.8rem; }
+button.link { color: var(--brass); font-size: 0.8rem; }
+
+.offers { display: grid; grid-template-columns: repeat(4, minmax(0, 1fr)); gap: 8px; }
+
+.tile {
+  grid-template: auto auto / auto minmax(0, 1fr);
+  align-content: center;
+  align-items: center;
+  gap: 4px 8px;
+  height: 92px;
+}
+
+.tile > :global(.figure) { grid-row: 1 / 3; width: 58px; }
+button.tile > :global(.figure) { color: var(--hand); }
+button.tile[aria-pressed="true"] > :global(.figure) { color: inherit; }
+button.tile { animation: arrive 0.25s ease-out; }
+
+.waiting { background: none; box-shadow: inset 0 0 0 1px #fff2; color: var(--soft); }
+.waiting small { font-size: 0.75rem; line-height: 1.25; }
+
+@keyframes arrive { from { opacity: 0; translate: 0 8px; } }

@@ -1,0 +1,66 @@
+import test_tabs { BrowserTab, css, open_tab }
+import ../audio/speaker { Speaker }
+import ../helpers { Silence, berg, cards, deal, heard }
+
+with test_tabs, Speaker = Silence {}
+
+const reversed = "Reversed: F E♭ C♯ B A♭ E C A F♯ D B♭ G"
+
+fn after(counts: [Int]) -> BrowserTab {
+  tab = open_tab(berg)
+  for count in counts { deal(tab, count) }
+  tab
+}
+
+test "decks are offered from the ninth card, and follow the notes just heard" {
+  tab = after([4, 4])
+  expect tab.count(css(".offers button")) == 0
+  deal(tab, 1)
+  expect tab.is_visible("You just heard E A♭ B. Pick a deck that begins there.")
+  expect tab.texts(css(".offers button:first-child .linked")) == ["A♭", "B"]
+  deal(tab, 3)
+  expect tab.is_visible("You just heard C♯ E♭ F. Pick a deck that begins there.")
+  expect tab.texts(css(".offers strong"))
+    == ["Shifted, up 10", "Flipped, up 10", "Reversed", "Flipped and reversed, up 4"]
+  expect tab.texts(css(".offers .linked")) == ["F", "F", "F", "E♭", "C♯", "C♯", "E♭", "F"]
+  expect tab.texts(css(".offers button:nth-child(2) .notes > span")).join(" ")
+    == "F D B♭ F♯ E♭ C A♭ E C♯ B A G"
+  deal(tab, 1)
+  expect tab.count(css(".offers button")) == 0
+}
+
+test "the deck that's picked is the one that's laid out and heard" {
+  tab = after([6, 6])
+  tab.click(reversed)
+  expect tab.texts(css(".offers [aria-pressed=true] strong")) == ["Reversed"]
+  expect cards(tab) == "F E♭ C♯ B A♭ E C A F♯ D B♭ G"
+  deal(tab, 2)
+  expect heard().last() == "F4 E♭4"
+  expect tab.texts(css(".bar-title")) == ["Original", "Reversed"]
+}
+
+test "a deck that's picked early stays chosen while the pass is finished" {
+  tab = after([6, 3])
+  tab.click(css(".offers button:first-child"))
+  deal(tab, 2)
+  expect tab.is_visible("Chosen: Shifted, up 1") and cards(tab, ".next") == "F"
+  deal(tab, 1)
+  expect cards(tab) == "A♭ B E♭ G B♭ C♯ F A C D E F♯"
+}
+
+test "a pick can be taken back" {
+  tab = after([6, 6])
+  tab.click(reversed)
+  tab.click("Keep the same deck")
+  expect cards(tab) == "G B♭ D F♯ A C E A♭ B C♯ E♭ F"
+  expect not tab.is_visible("Keep the same deck")
+}
+
+test "the dial lights the notes that were heard, and joins them in order" {
+  tab = after([3])
+  expect tab.texts(css(".pip.main-hand")) == ["D", "G", "B♭"]
+  expect tab.name_of(css(".dial")) == "Still to be heard: C C♯ E♭ E F F♯ A♭ A B"
+
+  // G is at seven o'clock, B♭ at ten and D at two.
+  expect tab.attribute(css(".trail"), "points") == "-20.5,35.5 -35.5,-20.5 35.5,-20.5"
+}
