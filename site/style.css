@@ -56,6 +56,8 @@ body {
 
 .stage .pad { flex: 0 0 clamp(230px, 26%, 360px); }
 
+.choices { display: grid; grid-template-columns: minmax(320px, 1fr) minmax(0, 2.7fr); gap: 12px 24px; }
+
 .panel { display: grid; gap: 8px; align-content: start; min-width: 0; }
 .panel > header { display: flex; flex-wrap: wrap; align-items: baseline; gap: 0 10px; line-height: 20px; }
 

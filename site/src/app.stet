@@ -5,6 +5,7 @@ import ./session
 import ./views/cards { Decks }
 import ./views/pad { Pad }
 import ./views/roll { Roll }
+import ./views/second_hand { SecondHand }
 import ./views/dial { Dial }
 import ./views/next_deck { NextDeck }
 import ./views/masthead { Masthead }
@@ -23,12 +24,16 @@ view Page() {
       <Decks piece={session.piece}/>
     </div>
     <div class="stage">
+      if session.piece.game.round.second is not none { <Pad hand={:second} piece={session.piece}/> }
       <Roll piece={session.piece} playhead={session.playhead}>
         if session.piece.chords.is_empty() { <Welcome/> }
       </Roll>
       <Pad hand={:main} piece={session.piece}/>
     </div>
-    <div class="choices"><NextDeck game={session.piece.game}/></div>
+    <div class="choices">
+      <SecondHand game={session.piece.game}/>
+      <NextDeck game={session.piece.game}/>
+    </div>
     <toasts.ToastList/>
     <tooltips.Tooltips/>
   </main>

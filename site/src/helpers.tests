@@ -6,6 +6,9 @@ import ./rules/pitch { Pitch }
 // G B♭ D F♯ A C, E A♭ B C♯ E♭ F.
 pub const berg = "/#7a269048b135"
 
+// B♭ F C B A F♯, C♯ E♭ G A♭ D E.
+pub const schoenberg = "/#a50b96137824"
+
 pub fn deal(tab: BrowserTab, count: Int, octave: Int = 4, hand: Str = "Main") {
   tab.click("{hand} hand: {count.with_noun("card", "cards")}, octave {octave}")
 }

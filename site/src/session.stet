@@ -48,6 +48,8 @@ pub fn lift_all() {
 // A choice makes no sound, so it takes up none of the piece's time.
 pub fn choose(kind: Kind?) { @piece.apply(Step { move: :choose(kind) }) }
 
+pub fn invite(partner: Kind?) { @piece.apply(Step { move: :invite(partner) }) }
+
 fn record(move: Move) {
   @piece.apply(Step { wait: wait_so_far(), move })
   @last_step_at = Clock.monotonic()

@@ -11,6 +11,8 @@
   gap: 10px;
 }
 
+.decks:has(.second-hand) .deck { gap: 6px; }
+
 h2 {
   display: flex;
   align-items: baseline;

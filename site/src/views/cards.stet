@@ -11,6 +11,12 @@ pub view Decks(piece: Piece) {
       <strong>"Pass {piece.game.finished.size + 1}"</strong>
       <span>{piece.game.round.main.form.title()}</span>
     </Row>
+    if piece.game.round.second is some(second) {
+      <Row hand={:second} pass={second} piece={piece}>
+        <strong>"Partner"</strong>
+        <span>{second.form.title()}</span>
+      </Row>
+    }
   </section>
 }
 

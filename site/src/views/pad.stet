@@ -10,6 +10,9 @@ const least_slide = 14.0
 pub view Pad(hand: Hand, piece: Piece) {
   var pressed_at = Map<Int, (F64, F64)>()
 
+  // The pad takes the color of the deck that it would deal from.
+  live dealer = piece.game.round.peek(hand, 1).hand
+
   fn press(event: PointerEvent) {
     @pressed_at[event.id] = (event.x, event.y)
     session.press(:pointer(event.id), key_at(hand, event))
@@ -23,9 +26,11 @@ pub view Pad(hand: Hand, piece: Piece) {
     if held != key and (event.x - x).hypot(event.y - y) >= least_slide { press(event) }
   }
 
-  <section class="pad {hand.name}-hand" aria-label={title(hand)}>
+  <section class="pad {@dealer.name}-hand" aria-label={title(hand)}>
     <header>
-      <h2>{title(hand)}</h2>
+      <h2>
+        if @dealer == hand { {title(hand)} } else { "Helping the {@dealer.name} hand catch up" }
+      </h2>
       for count in counts {
         <small aria-hidden="true">{count.with_noun("card", "cards")}</small>
       }

@@ -1,0 +1,43 @@
+// The partner decks that a second hand could play.
+import ../rules/game { Game }
+import ../rules/note
+import ../rules/partners { half }
+import ../session
+
+pub view SecondHand(game: Game) {
+  <section class="panel second-hand" aria-label="Partner decks">
+    <header>
+      <h2>"Second hand"</h2>
+      <small role="status">{guidance(game)}</small>
+      if game.partner is not none {
+        <button class="link" on.click={session.invite(none)}>"Play alone"</button>
+      }
+    </header>
+    <div class="partners">
+      for partner in partners.of(game.round.main.form, game.original) key partner.relation {
+        opening = partner.deck.notes[..half]
+        <button
+          class="plain tile"
+          aria-pressed={game.partner == partner.relation}
+          aria-label="{partner.relation.title} partner: {note.names(opening)}"
+          on.click={session.invite(partner.relation)}
+        >
+          <strong>"{partner.relation.title} partner"</strong>
+          <span class="notes">
+            for each in opening { <span>{note.name(each)}</span> }
+          </span>
+        </button>
+      }
+    </div>
+  </section>
+}
+
+fn guidance(game: Game) -> Str {
+  match (game.seated(), game.partner) {
+    (none, none) => "Add a deck to fill in the missing six."
+    (none, some(_)) => "Joins at the next pass."
+    (some(_), none) => "Leaves after this pass."
+    (some(seated), some(wanted)) if seated != wanted => "Changes at the next pass."
+    else => "Fills in each half."
+  }
+}

@@ -1,0 +1,75 @@
+import test_tabs { BrowserTab, css, open_tab }
+import ../audio/speaker { Speaker }
+import ../helpers { Silence, cards, deal, heard, schoenberg }
+
+with test_tabs, Speaker = Silence {}
+
+const flipped = "Flipped partner: E♭ A♭ C♯ D E G"
+const reversed = "Reversed partner: E D A♭ G E♭ C♯"
+
+fn duet() -> BrowserTab {
+  tab = open_tab(schoenberg)
+  tab.click(flipped)
+  tab
+}
+
+test "only decks that share none of the first six notes are offered" {
+  tab = open_tab(schoenberg)
+  expect tab.texts(css(".partners strong")) == ["Flipped partner", "Reversed partner"]
+  expect tab.texts(css(".partners .notes > span")).join(" ") == "E♭ A♭ C♯ D E G E D A♭ G E♭ C♯"
+  expect tab.count(css(".pad")) == 1
+}
+
+test "the second hand deals from its own deck, and the dial shows who played what" {
+  tab = duet()
+  expect cards(tab, hand: "second") == "E♭ A♭ C♯ D E G C B♭ F♯ F B A"
+  deal(tab, 3, octave: 2, hand: "Second")
+  deal(tab, 1)
+  expect heard() == ["E♭2 A♭2 C♯2", "B♭4"]
+  expect tab.texts(css(".pip.second-hand")) == ["C♯", "E♭", "A♭"]
+  expect tab.texts(css(".pip.main-hand")) == ["B♭"]
+  expect tab.texts(css(".chord.second-hand text")) == ["C♯", "E♭", "A♭"]
+}
+
+test "a hand that's ahead says so, and plays the missing notes before its own seventh" {
+  tab = duet()
+  deal(tab, 6)
+  expect tab.texts(css(".pad h2")) == ["Second hand", "Helping the second hand catch up"]
+  deal(tab, 6)
+  expect tab.texts(css(".pad h2")) == ["Second hand", "Main hand"]
+  expect tab.count(css(".pip.main-hand, .pip.second-hand")) == 0
+  deal(tab, 1)
+  expect heard()[1..] == ["E♭4 A♭4 C♯4 D4 E4 G4", "C♯4"]
+  expect tab.texts(css(".pip.main-hand")) == ["C♯"]
+}
+
+test "a second hand that's asked for late joins at the next pass" {
+  tab = open_tab(schoenberg)
+  deal(tab, 6)
+  deal(tab, 1)
+  tab.click(reversed)
+  expect tab.is_visible("Joins at the next pass.") and tab.count(css(".pad")) == 1
+  deal(tab, 6)
+  expect cards(tab, hand: "second") == "E D A♭ G E♭ C♯ F♯ A B C F B♭"
+}
+
+test "a second hand that has begun finishes its deck before it changes or leaves" {
+  tab = duet()
+  deal(tab, 1, hand: "Second")
+  tab.click(reversed)
+  expect tab.is_visible("Changes at the next pass.")
+  tab.click("Play alone")
+  expect tab.is_visible("Leaves after this pass.") and tab.count(css(".pad")) == 2
+  for _ in 0..4 { deal(tab, 6) }
+  expect tab.count(css(".pad")) == 1 and tab.count(css(".deck")) == 1
+}
+
+test "a key is let go even if its pad leaves while it's held" {
+  tab = duet()
+  for _ in 0..3 { deal(tab, 6) }
+  tab.click("Play alone")
+  tab.finger_down("Second hand: 6 cards, octave 3", 10.0, 10.0)
+  expect tab.count(css(".pad")) == 1 and tab.count(css(".chord.held")) == 1
+  tab.finger_up()
+  expect tab.count(css(".chord.held")) == 0
+}
