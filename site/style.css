@@ -88,6 +88,8 @@ button.tile[aria-pressed="true"] { background: var(--hand); color: #fffdf6; box-
   justify-items: center;
   gap: 10px;
   padding: 12px 36px;
+  background: radial-gradient(closest-side, #f5eedb 35%, transparent);
+  pointer-events: none;
   text-align: center;
 }
 

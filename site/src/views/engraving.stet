@@ -16,7 +16,7 @@ pub fn across(milliseconds: Int) -> F64 { F64(milliseconds) * pixels_a_second / 
 
 // Each octave is a fifth of the height, and has a margin that keeps its notes inside it.
 pub fn down(sounded: Pitch) -> F64 {
-  F64(6 - pitch.octave_of(sounded)) * 20.0 + F64(12 - pitch.note_of(sounded)) * 1.4 + 0.9
+  F64(6 - pitch.octave_of(sounded)) * 20.0 + F64(12 - pitch.note_of(sounded)) * 1.3 + 1.55
 }
 
 pub data Head { key pitch: Pitch, offset: F64 }

@@ -20,7 +20,6 @@ small { font-size: 0.7rem; line-height: 1.3; }
 .keys {
   display: grid;
   grid-template: repeat(5, minmax(0, 1fr)) / repeat(5, minmax(0, 1fr));
-  touch-action: none;
 }
 
 /* Lower keys are darker. */

@@ -12,7 +12,7 @@
   user-select: none;
 }
 
-.paper { position: relative; display: grid; grid-template-rows: repeat(5, 1fr); }
+.paper { position: relative; display: grid; grid-template-rows: repeat(5, 1fr); cursor: pointer; }
 
 .octave {
   display: grid;
@@ -25,7 +25,7 @@
 
 .octave:nth-child(odd) { background: #b9a77c1c; }
 
-svg { position: absolute; inset: 0; width: 100%; height: 100%; overflow: visible; }
+svg { position: absolute; inset: 0; width: 100%; height: 100%; overflow: visible; pointer-events: none; }
 
 .bar { stroke: #776944; stroke-width: 1; }
 .thread { stroke: var(--hand); stroke-width: 1.2; opacity: 0.45; }

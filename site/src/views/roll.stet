@@ -1,9 +1,10 @@
-// The piano roll, on which the piece drifts left as it's played.
+// The piano roll, on which the piece drifts left as it's played. Its paper deals single cards.
 import ../rules/note
 import ../rules/piece { Chord, Piece }
 import ../rules/pitch { Pitch, octaves_from_top }
 import ../session
 import ./engraving { Mark, across, down }
+import ./surface { Surface }
 
 // Notes appear this many pixels from the right edge.
 const margin = 110.0
@@ -12,7 +13,7 @@ pub view Roll(piece: Piece, playhead: Int, children: view()) {
   live marks = engraving.marks(piece.chords, piece.time)
 
   <section class="roll" aria-label="Piano roll">
-    <div class="paper">
+    <Surface class="paper" hand={:main} counts={[1]}>
       for octave in octaves_from_top { <div class="octave" aria-hidden="true">"C{octave}"</div> }
       <svg role="img" aria-label="{piece.chords.size.with_noun("handful", "handfuls")} played">
         <svg x="100%">
@@ -30,7 +31,7 @@ pub view Roll(piece: Piece, playhead: Int, children: view()) {
           }
         </svg>
       </svg>
-    </div>
+    </Surface>
     children()
   </section>
 }

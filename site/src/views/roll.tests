@@ -1,6 +1,6 @@
 import test_tabs { BrowserTab, css, open_tab, wait }
 import ../audio/speaker { Speaker }
-import ../helpers { Silence, deal, heard }
+import ../helpers { Silence, berg, deal, heard }
 
 with test_tabs, Speaker = Silence {}
 
@@ -92,4 +92,16 @@ test "a key under two fingers stays down until both are lifted" {
   expect heard().size == 2 and tab.count(css(".down")) == 1
   tab.finger_up(finger: 2)
   expect tab.count(css(".down")) == 0
+}
+
+test "the paper deals one card, in the octave at the pointer's height" {
+  tab = open_tab(berg)
+  paper = tab.bounding_box(css(".paper"))
+  for height in [0.5, 0.02, 0.98, 0.3] {
+    tab.point_at(css(".paper"), paper.width / 2.0, paper.height * height)
+    tab.pointer_down()
+    tab.pointer_up()
+  }
+
+  expect heard() == ["G4", "B♭6", "D2", "F♯5"]
 }

@@ -1,0 +1,48 @@
+// An area that deals when it's pressed. Height chooses the octave, and across chooses the count.
+import ../rules/piece { Key }
+import ../rules/pitch { octaves_from_top }
+import ../rules/round { Count, Hand }
+import ../session
+
+// A pointer has to slide this many pixels to deal again, so a shaky tap on an edge deals once.
+const least_slide = 14.0
+
+pub view Surface(hand: Hand, counts: List<Count>, children: view(), ...div) {
+  var pressed_at = Map<Int, (F64, F64)>()
+
+  fn key_at(event: PointerEvent) -> Key {
+    count = counts[part(event.x, event.width, counts.size)]
+    octave = octaves_from_top[part(event.y, event.height, octaves_from_top.size)]
+    Key { hand, count, octave }
+  }
+
+  fn press(event: PointerEvent) {
+    @pressed_at[event.id] = (event.x, event.y)
+    session.press(:pointer(event.id), key_at(event))
+  }
+
+  fn follow(event: PointerEvent) {
+    key = key_at(event)
+    if not event.touch { session.aim_at(key) }
+    held = session.key_under(:pointer(event.id)) else return
+    (x, y) = @pressed_at.get(event.id) else return
+    if held != key and (event.x - x).hypot(event.y - y) >= least_slide { press(event) }
+  }
+
+  <div
+    style.touch-action="none"
+    on.pointerdown={if event.button == 0 { press(event) }}
+    on.pointermove={follow(event)}
+    on.pointerup={@pressed_at.swap_remove(event.id)}
+    on.pointerleave={session.aim_at(none)}
+    on.contextmenu.prevent={}
+    ...
+  >
+    children()
+  </div>
+}
+
+// Which of some equal parts a position is in. One that's past an end counts as in the nearest.
+fn part(position: F64, length: F64, parts: Int) -> Int {
+  (position / length * F64(parts)).to_int_clamped(0, parts - 1)
+}
