@@ -15,6 +15,11 @@
   --font-heading: "Iowan Old Style", "Palatino Linotype", Palatino, Georgia, "Liberation Serif", serif;
 }
 
+.piano dialog { background: var(--felt); color: var(--ivory); }
+
+/* Notices stay clear of the keys and the offers. */
+.toasts { --toasts-inset: 10px auto auto max(12px, 50vw - 19rem); }
+
 .main-hand { --hand: var(--red); }
 .second-hand { --hand: var(--blue); }
 

@@ -1,15 +1,17 @@
 // The piece that's being played, and the fingers that are playing it.
+import widgets/toasts
 import ./audio/speaker
-import ./rules/deck
+import ./rules/deck { Deck }
 import ./rules/form { Kind }
 import ./rules/piece { Key, Move, Piece, Step, Wait, longest_wait }
+import ./rules/pitch { Voicing }
 
 // A longer silence than this is shortened, so stopping to think leaves no hole in the piece.
 const longest_rest = 2000
 
 pub type Finger = pointer(id: Int) | keyboard(code: Text)
 
-pub var piece = Piece(deck.shuffled(Random.below(1 << 50)))
+pub var piece = Piece(random_deck())
 
 // How far the piece has got, in milliseconds.
 pub var playhead = 0
@@ -24,6 +26,26 @@ pub fn start(take other: Piece) {
   lift_all()
   @playhead = other.time
   @piece = other
+}
+
+pub fn random_deck() -> Deck { deck.shuffled(Random.below(1 << 50)) }
+
+pub fn start_over(original: Deck) {
+  var fresh = Piece(original)
+  if @piece.voicing != fresh.voicing { fresh.apply(Step { move: :voice(@piece.voicing) }) }
+  swap_for(fresh, "Started a new piece.")
+}
+
+// Nothing that was played is lost without the chance to have it back.
+action swap_for(other: Piece, notice: Text) {
+  overlap if running
+
+  lift_all()
+  before = @piece
+  start(other)
+  if not before.chords.is_empty() and await toasts.show_with_button(notice, "Undo") {
+    swap_for(before, "Went back to the earlier piece.")
+  }
 }
 
 pub fn aim_at(key: Key?) { @aim = key }
@@ -49,6 +71,8 @@ pub fn lift_all() {
 pub fn choose(kind: Kind?) { @piece.apply(Step { move: :choose(kind) }) }
 
 pub fn invite(partner: Kind?) { @piece.apply(Step { move: :invite(partner) }) }
+
+pub fn set_voicing(voicing: Voicing) { @piece.apply(Step { move: :voice(voicing) }) }
 
 fn record(move: Move) {
   @piece.apply(Step { wait: wait_so_far(), move })

@@ -41,7 +41,7 @@ view Row(hand: Hand, pass: Pass, piece: Piece, children: view()) {
       <small>"{pass.dealt()} of 12 dealt"</small>
     </h2>
     <ol on.pointerdown={deal_one(event)} on.pointermove={}>
-      for position, face in pass.deck.notes key position {
+      for position, face in pass.deck.notes key (position, face) {
         <li
           class.dealt={position < pass.dealt()}
           class.next={position == pass.dealt()}

@@ -3,6 +3,7 @@ hgroup { margin-inline-end: auto; }
 h1 { font: 600 1.7rem / 1.1 var(--font-heading); letter-spacing: 0; }
 p { margin: 0; color: var(--soft); font-size: 0.85rem; }
 
+label { font-size: 0.85rem; white-space: nowrap; }
 .tools { display: flex; gap: 6px; }
 
 button:not(.primary) { border-color: #fff3; background: #0003; color: var(--ivory); }

@@ -1,14 +1,33 @@
 // The title, and the buttons that act on the whole piece.
 import icons { Icon }
+import ../rules/pitch { Voicing }
+import ../session
+import ./arrange { Arrange }
 import ../address
 
 pub view Masthead() {
+  var is_arranging = false
+
   <header class="masthead">
     <hgroup>
       <h1>"Twelve Card Piano"</h1>
       <p>"No note returns until all twelve are played."</p>
     </hgroup>
-    <div class="tools">
+    <div class="tools" role="group" aria-label="Deck">
+      <button
+        data-tip="Start a new piece with a new deck"
+        on.click={session.start_over(session.random_deck())}
+      >
+        <Icon name={icons.shuffle}/>
+        <span>"Shuffle"</span>
+      </button>
+      <button data-tip="Put the cards in an order of your own" on.click={@is_arranging = true}>
+        <Icon name={icons.arrow_left_right}/>
+        <span>"Arrange"</span>
+      </button>
+    </div>
+    <VoicingSwitch/>
+    <div class="tools" role="group" aria-label="Piece">
       <button
         class="icon"
         aria-label="Copy link"
@@ -19,4 +38,17 @@ pub view Masthead() {
       </button>
     </div>
   </header>
+  if @is_arranging { <Arrange on.close={@is_arranging = false}/> }
+}
+
+view VoicingSwitch() {
+  <label data-tip="Stack each chord upward, instead of inside one octave">
+    <input
+      type="checkbox"
+      role="switch"
+      checked={session.piece.voicing == :spread}
+      on.change={session.set_voicing(if checked { Voicing.spread } else { Voicing.close })}
+    />
+    "Spread chords"
+  </label>
 }

@@ -1,0 +1,60 @@
+import test_tabs { css, open_tab }
+import ../audio/speaker { Speaker }
+import ../helpers { Silence, berg, cards, deal, heard }
+
+with test_tabs, Speaker = Silence {}
+
+const berg_cards = "G B♭ D F♯ A C E A♭ B C♯ E♭ F"
+
+test "a shuffle starts a new piece, and Undo brings the old one back even after another" {
+  tab = open_tab(berg)
+  deal(tab, 3)
+  tab.click("Shuffle")
+  expect cards(tab) != berg_cards and cards(tab, ".dealt") == ""
+  expect tab.count(css(".chord")) == 0
+  tab.click("Shuffle")
+  tab.click("Undo")
+  expect cards(tab) == berg_cards and cards(tab, ".dealt") == "G B♭ D"
+}
+
+test "an Undo can itself be undone, if the new deck had been played" {
+  tab = open_tab(berg)
+  deal(tab, 1)
+  tab.click("Shuffle")
+  deal(tab, 4)
+  dealt = cards(tab, ".dealt")
+  tab.click("Undo")
+  tab.click("Undo")
+  expect cards(tab, ".dealt") == dealt
+}
+
+test "the cards can be dragged into another order" {
+  tab = open_tab(berg)
+  tab.click("Arrange")
+  tab.drag(css(".order .note-card", text: "G"), css(".order .note-card", text: "D"))
+  test_tabs.wait(1s)
+  shown = tab.texts(css(".order .note-card")).join(" ")
+  tab.click("Start with this deck")
+  expect shown.starts_with("B♭") and cards(tab) == shown
+}
+
+test "a composer's row is only taken if the dialog isn't canceled" {
+  tab = open_tab(berg)
+  for ending in ["Cancel", "Start with this deck"] {
+    expect cards(tab) == berg_cards
+    tab.click("Arrange")
+    tab.click(css(".famous button", showing: "Webern"))
+    tab.click(ending)
+  }
+
+  expect cards(tab) == "B B♭ D E♭ G F♯ A♭ E F C C♯ A"
+}
+
+test "spread chords are stacked upward, and stay on after a shuffle" {
+  tab = open_tab(berg)
+  tab.click("Spread chords")
+  deal(tab, 4, octave: 3)
+  expect heard() == ["G3 B♭3 D4 F♯4"]
+  tab.click("Shuffle")
+  expect tab.is_checked("Spread chords")
+}
