@@ -85,27 +85,6 @@ button.tile[aria-pressed="true"] { background: var(--hand); color: #fffdf6; box-
 .tile .notes > span { border-radius: 3px; font-size: 0.72rem; line-height: 1.5; text-align: center; }
 .tile .notes > .linked { background: var(--brass); color: var(--ebony); font-weight: 700; }
 
-.welcome {
-  position: absolute;
-  inset: 0;
-  display: grid;
-  place-content: center;
-  justify-items: center;
-  gap: 10px;
-  padding: 12px 36px;
-  background: radial-gradient(closest-side, #f5eedb 35%, transparent);
-  pointer-events: none;
-  text-align: center;
-}
-
-.welcome p { max-width: 27em; margin: 0; color: #554a2e; text-wrap: balance; }
-.welcome b { color: var(--red); }
-
-.welcome p:first-child {
-  color: var(--ebony);
-  font: italic clamp(1.15rem, 2.4vw, 1.9rem) / 1.15 var(--font-heading);
-}
-
 @media (prefers-reduced-motion: reduce) {
   .piano * { animation: none !important; transition: none !important; }
 }

@@ -1,7 +1,9 @@
 import widgets/toasts
 import widgets/tooltips
 import ./audio/speaker { Speaker, WebAudio }
+import ./playback
 import ./session
+import ./views/caption { Caption }
 import ./views/cards { Decks }
 import ./views/pad { Pad }
 import ./views/roll { Roll }
@@ -20,34 +22,23 @@ view Page() {
   >
     <Masthead/>
     <div class="table-top">
-      <Dial round={session.piece.game.round}/>
-      <Decks piece={session.piece}/>
+      <Dial round={playback.shown.game.round}/>
+      <Decks piece={playback.shown}/>
     </div>
     <div class="stage">
-      if session.piece.game.round.second is not none { <Pad hand={:second} piece={session.piece}/> }
-      <Roll piece={session.piece} playhead={session.playhead}>
-        if session.piece.chords.is_empty() { <Welcome/> }
+      if playback.shown.game.round.second is not none {
+        <Pad hand={:second} piece={playback.shown}/>
+      }
+      <Roll piece={playback.shown} playhead={playback.playhead}>
+        <Caption/>
       </Roll>
-      <Pad hand={:main} piece={session.piece}/>
+      <Pad hand={:main} piece={playback.shown}/>
     </div>
-    <div class="choices">
-      <SecondHand game={session.piece.game}/>
-      <NextDeck game={session.piece.game}/>
+    <div class="choices" inert={playback.is_playing}>
+      <SecondHand game={playback.shown.game}/>
+      <NextDeck game={playback.shown.game}/>
     </div>
     <toasts.ToastList/>
     <tooltips.Tooltips/>
   </main>
-}
-
-view Welcome() {
-  <div class="welcome">
-    <p>"The deck chooses the notes. You choose the rest."</p>
-    <p>
-      "Tap the keys to deal. Tap "
-      <b>"higher"</b>
-      " for a higher octave, and "
-      <b>"further right"</b>
-      " for a bigger chord. Hold a key to let it ring."
-    </p>
-  </div>
 }

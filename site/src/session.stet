@@ -1,6 +1,7 @@
 // The piece that's being played, and the fingers that are playing it.
 import widgets/toasts
 import ./audio/speaker
+import ./playback
 import ./rules/deck { Deck }
 import ./rules/form { Kind }
 import ./rules/piece { Key, Move, Piece, Step, Wait, longest_wait }
@@ -23,6 +24,7 @@ var fingers = Map<Finger, Key>()
 var last_step_at = Clock.monotonic()
 
 pub fn start(take other: Piece) {
+  playback.stop()
   lift_all()
   @playhead = other.time
   @piece = other
@@ -53,6 +55,7 @@ pub fn aim_at(key: Key?) { @aim = key }
 pub fn key_under(finger: Finger) -> Key? { @fingers.get(finger) }
 
 pub fn press(finger: Finger, key: Key) {
+  playback.stop()
   lift(finger)
   @fingers[finger] = key
   record(:press(key))

@@ -1,4 +1,5 @@
 // The decks, laid out as cards that turn over when they're dealt.
+import ../playback
 import ../rules/note { Note }
 import ../rules/pass { Pass }
 import ../rules/piece { Key, Piece }
@@ -21,7 +22,7 @@ pub view Decks(piece: Piece) {
 }
 
 view Row(hand: Hand, pass: Pass, piece: Piece, children: view()) {
-  live aimed = session.aim.map(key => piece.game.round.peek(key.hand, key.count))
+  live aimed = playback.aim.map(key => piece.game.round.peek(key.hand, key.count))
 
   fn is_aimed_at(position: Int) -> Bool {
     handful = @aimed else return false

@@ -8,3 +8,4 @@ label { font-size: 0.85rem; white-space: nowrap; }
 
 button:not(.primary) { border-color: #fff3; background: #0003; color: var(--ivory); }
 button:not(.primary):enabled:hover { background: #fff2; }
+.listen { min-width: 6.2em; }

@@ -1,5 +1,6 @@
 // The title, and the buttons that act on the whole piece.
 import icons { Icon }
+import ../playback
 import ../rules/pitch { Voicing }
 import ../session
 import ./arrange { Arrange }
@@ -28,6 +29,7 @@ pub view Masthead() {
     </div>
     <VoicingSwitch/>
     <div class="tools" role="group" aria-label="Piece">
+      <ListenButton/>
       <button
         class="icon"
         aria-label="Copy link"
@@ -51,4 +53,18 @@ view VoicingSwitch() {
     />
     "Spread chords"
   </label>
+}
+
+view ListenButton() {
+  live has_music = playback.is_playing or not session.piece.chords.is_empty()
+
+  <button
+    class="listen"
+    class.primary={@has_music}
+    disabled={not @has_music}
+    on.click={playback.listen_or_stop()}
+  >
+    <Icon name={if playback.is_playing { icons.square } else { icons.play }}/>
+    if playback.is_playing { "Stop" } else { "Listen" }
+  </button>
 }

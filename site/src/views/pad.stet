@@ -1,4 +1,5 @@
 // A hand's keys, with a row for each octave and a column for each size of handful.
+import ../playback
 import ../rules/piece { Key, Piece, counts }
 import ../rules/pitch { octaves_from_top }
 import ../rules/round { Hand }
@@ -41,7 +42,7 @@ view KeyButton(target: Key, piece: Piece) {
   <button
     class="plain"
     class.down={piece.held.has(target)}
-    class.aimed={session.aim == target}
+    class.aimed={playback.aim == target}
     class.beckons={@is_home and target.hand == :main and piece.chords.is_empty()}
     tabindex={if @is_home { 0 } else { -1 }}
     aria-label="{title(target.hand)}: {@cards}, octave {target.octave}"

@@ -1,8 +1,8 @@
 // The piano roll, on which the piece drifts left as it's played. Its paper deals single cards.
+import ../playback
 import ../rules/note
 import ../rules/piece { Chord, Piece }
 import ../rules/pitch { Pitch, octaves_from_top }
-import ../session
 import ./engraving { Mark, across, down }
 import ./surface { Surface }
 
@@ -23,7 +23,7 @@ pub view Roll(piece: Piece, playhead: Int, children: view()) {
               <Sounded chord={mark.chord} until={mark.chord.end else playhead}/>
             }
           </g>
-          if session.aim is some(key) and not piece.held.has(key) {
+          if playback.aim is some(key) and not piece.held.has(key) {
             ghost = piece.preview(key)
             <g class="ghost {ghost.handful.hand.name}-hand">
               <Heads pitches={ghost.pitches} x={24.0 - margin}/>

@@ -1,0 +1,66 @@
+// Plays a piece back by making its steps again, so the cards and the keys move as they did.
+import ./audio/speaker { Speaker }
+import ./rules/piece { Key, Piece }
+import ./session
+
+// The last chord is left on show for this long.
+const ending = 1500ms
+
+var replay = Piece(session.piece.game.original)
+var began_at = Clock.monotonic()
+var position = 0
+
+pub var length = 0
+pub live is_playing = play.running
+
+// What the page shows, which is the playback while there is one.
+pub live shown = if @is_playing { @replay } else { session.piece }
+pub live playhead = if @is_playing { @position } else { session.playhead }
+pub live aim: Key? = if @is_playing { none } else { session.aim }
+
+pub fn start(piece: Piece) {
+  stop()
+  session.lift_all()
+  play(piece)
+}
+
+pub fn stop() {
+  if not @is_playing { return }
+  for key in @replay.held.keys() { Speaker.damp(key) }
+  play.stop()
+}
+
+action play(piece: Piece) {
+  restart if running
+
+  @replay = Piece(piece.game.original)
+  (@began_at, @position, @length) = (Clock.monotonic(), 0, piece.time)
+  for step in piece.steps {
+    // Each wait is measured from the start, so that lateness doesn't add up.
+    early = @replay.time + step.wait - elapsed()
+    if early > 0 { await sleep(Duration.from_ms(early)) }
+    @replay.apply(step)
+    speaker.sound(step.move, @replay)
+  }
+
+  await sleep(ending)
+}
+
+fn elapsed() -> Int { (Clock.monotonic() - @began_at).ms() }
+
+task move_playhead {
+  run while @is_playing
+
+  loop {
+    _ = await Window.next_frame()
+    @position = elapsed()
+  }
+}
+
+pub fn listen_or_stop() {
+  if @is_playing { return stop() }
+
+  // Any chord that's still held has to end before the piece is copied.
+  session.lift_all()
+  start(session.piece)
+}

@@ -1,0 +1,75 @@
+import test_tabs { BrowserTab, css, open_tab, wait }
+import ./helpers { Silence, berg, cards, deal, heard }
+
+with test_tabs, Speaker = Silence {}
+
+// A note, a chord a second later, and after another second a note that's held for one more.
+fn short_piece() -> BrowserTab {
+  tab = open_tab(berg)
+  deal(tab, 1)
+  wait(1s)
+  deal(tab, 2, octave: 2)
+  wait(1s)
+  tab.hover("Main hand: 1 card, octave 6")
+  tab.pointer_down()
+  wait(1100ms)
+  tab.pointer_up()
+  tab
+}
+
+test "there's nothing to listen to until a card has been dealt" {
+  tab = open_tab(berg)
+  expect tab.is_disabled("Listen")
+  deal(tab, 1)
+  expect tab.is_enabled("Listen")
+}
+
+test "a piece plays back in its own rhythm, with the cards following" {
+  tab = short_piece()
+  tab.click("Listen")
+  wait(900ms)
+  expect heard()[3..] == ["G4"] and cards(tab, ".dealt") == "G"
+  wait(300ms)
+  expect heard()[3..] == ["G4", "B♭2 D2"] and tab.is_visible("0:01 of 0:03")
+  wait(4s)
+  expect heard()[3..] == heard()[..3]
+  expect tab.is_visible("Listen") and cards(tab, ".dealt") == "G B♭ D F♯"
+}
+
+test "stopping in the middle of a note damps it" {
+  tab = short_piece()
+  tab.click("Listen")
+  wait(2500ms)
+  expect tab.count(css(".down")) == 1 and Speaker.damp.calls.size == 5
+  tab.click("Stop")
+  expect tab.count(css(".down")) == 0 and Speaker.damp.calls.size == 6
+}
+
+test "a tap stops the playback, and goes on from the piece's end" {
+  tab = short_piece()
+  tab.click("Listen")
+  wait(500ms)
+  deal(tab, 1)
+  wait(5s)
+  expect heard()[3..] == ["G4", "A4"]
+}
+
+test "a shuffle stops the playback" {
+  tab = short_piece()
+  tab.click("Listen")
+  tab.click("Shuffle")
+  wait(5s)
+  expect heard().size == 4 and tab.is_disabled("Listen")
+}
+
+test "a playback changes deck and takes a partner where the player did" {
+  tab = open_tab(berg)
+  for _ in 0..2 { deal(tab, 6) }
+  tab.click(css(".offers button:nth-child(3)"))
+  tab.click(css(".partners button", showing: "Reversed partner"))
+  deal(tab, 1)
+  deal(tab, 1, hand: "Second")
+  tab.click("Listen")
+  wait(1s)
+  expect heard()[6..] == ["F4", "G4"]
+}

@@ -1,0 +1,32 @@
+.welcome {
+  position: absolute;
+  inset: 0;
+  display: grid;
+  place-content: center;
+  justify-items: center;
+  gap: 10px;
+  padding: 12px 36px;
+  background: radial-gradient(closest-side, #f5eedb 35%, transparent);
+  pointer-events: none;
+  text-align: center;
+}
+
+.welcome p { max-width: 27em; margin: 0; color: #554a2e; text-wrap: balance; }
+.welcome b { color: var(--red); }
+
+.welcome p:first-child {
+  color: var(--ebony);
+  font: italic clamp(1.15rem, 2.4vw, 1.9rem) / 1.15 var(--font-heading);
+}
+
+.time {
+  position: absolute;
+  inset: 10px 10px auto auto;
+  margin: 0;
+  padding: 2px 10px;
+  border-radius: 1em;
+  background: var(--ebony);
+  color: var(--ivory);
+  font-size: 0.75rem;
+  font-variant-numeric: tabular-nums;
+}

@@ -1,0 +1,33 @@
+// What's written over the roll: how to begin, or how far a playback has got.
+import ../playback
+import ../session
+
+pub view Caption() {
+  if playback.is_playing {
+    <p class="time" role="timer">
+      "{clock(min(playback.playhead, playback.length))} of {clock(playback.length)}"
+    </p>
+  } else if session.piece.chords.is_empty() {
+    <Welcome/>
+  }
+}
+
+view Welcome() {
+  <div class="welcome">
+    <p>"The deck chooses the notes. You choose the rest."</p>
+    <p>
+      "Tap the keys to deal. Tap "
+      <b>"higher"</b>
+      " for a higher octave, and "
+      <b>"further right"</b>
+      " for a bigger chord. Hold a key to let it ring."
+    </p>
+  </div>
+}
+
+fn clock(milliseconds: Int) -> Text {
+  seconds = milliseconds / 1000
+  "{seconds / 60}:{(seconds % 60).zero_pad(2)}"
+}
+
+expect clock(999) == "0:00" and clock(65_000) == "1:05"
