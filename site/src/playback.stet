@@ -1,6 +1,7 @@
 // Plays a piece back by making its steps again, so the cards and the keys move as they did.
 import ./audio/speaker { Speaker }
 import ./rules/piece { Key, Piece }
+import ./rules/study
 import ./session
 
 // The last chord is left on show for this long.
@@ -18,7 +19,7 @@ pub live shown = if @is_playing { @replay } else { session.piece }
 pub live playhead = if @is_playing { @position } else { session.playhead }
 pub live aim: Key? = if @is_playing { none } else { session.aim }
 
-pub fn start(piece: Piece) {
+fn start(piece: Piece) {
   stop()
   session.lift_all()
   play(piece)
@@ -64,3 +65,5 @@ pub fn listen_or_stop() {
   session.lift_all()
   start(session.piece)
 }
+
+pub fn show_study() { start(study.on(session.piece.game.original)) }

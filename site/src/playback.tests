@@ -73,3 +73,16 @@ test "a playback changes deck and takes a partner where the player did" {
   wait(1s)
   expect heard()[6..] == ["F4", "G4"]
 }
+
+test "Show me plays a study on this deck, and leaves the piece untouched" {
+  tab = open_tab(berg)
+  tab.set_frame_rate(2)
+  tab.click("Show me")
+  wait(1s)
+  expect heard() == ["G4", "B♭4", "D5"]
+  wait(14s)
+  expect tab.count(css(".pad")) == 2
+  wait(15s)
+  expect heard().join(" ").split(' ').list().size == 72
+  expect tab.is_visible("Show me") and tab.is_disabled("Listen") and tab.address() == berg
+}

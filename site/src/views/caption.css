@@ -12,6 +12,7 @@
 }
 
 .welcome p { max-width: 27em; margin: 0; color: #554a2e; text-wrap: balance; }
+.welcome button { margin-top: 4px; pointer-events: auto; }
 .welcome b { color: var(--red); }
 
 .welcome p:first-child {

@@ -1,4 +1,5 @@
 // What's written over the roll: how to begin, or how far a playback has got.
+import icons { Icon }
 import ../playback
 import ../session
 
@@ -22,6 +23,10 @@ view Welcome() {
       <b>"further right"</b>
       " for a bigger chord. Hold a key to let it ring."
     </p>
+    <button class="primary" on.click={playback.show_study()}>
+      <Icon name={icons.sparkles}/>
+      "Show me"
+    </button>
   </div>
 }
 
