@@ -1,6 +1,7 @@
 import widgets/toasts
 import widgets/tooltips
 import ./audio/speaker { Speaker, WebAudio }
+import ./keyboard
 import ./playback
 import ./session
 import ./views/caption { Caption }
@@ -10,6 +11,7 @@ import ./views/roll { Roll }
 import ./views/second_hand { SecondHand }
 import ./views/dial { Dial }
 import ./views/next_deck { NextDeck }
+import ./views/help { Help }
 import ./views/masthead { Masthead }
 
 with Speaker = WebAudio {}
@@ -17,6 +19,8 @@ with Speaker = WebAudio {}
 view Page() {
   <main
     class="piano dark"
+    on.keydown={keyboard.key_down(event)}
+    on.keyup={keyboard.key_up(event)}
     on.pointerup={session.lift(:pointer(event.id))}
     on.pointercancel={session.lift(:pointer(event.id))}
   >
@@ -38,6 +42,7 @@ view Page() {
       <SecondHand game={playback.shown.game}/>
       <NextDeck game={playback.shown.game}/>
     </div>
+    <Help/>
     <toasts.ToastList/>
     <tooltips.Tooltips/>
   </main>

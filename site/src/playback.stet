@@ -60,6 +60,7 @@ task move_playhead {
 
 pub fn listen_or_stop() {
   if @is_playing { return stop() }
+  if session.piece.chords.is_empty() { return }
 
   // Any chord that's still held has to end before the piece is copied.
   session.lift_all()

@@ -1,5 +1,6 @@
 // The title, and the buttons that act on the whole piece.
 import icons { Icon }
+import ./help
 import ../playback
 import ../rules/pitch { Voicing }
 import ../session
@@ -37,6 +38,9 @@ pub view Masthead() {
         on.click={address.copy_link()}
       >
         <Icon name={icons.link}/>
+      </button>
+      <button class="icon" aria-label="How to play" data-tip="How to play" on.click={help.open()}>
+        <Icon name={icons.circle_question_mark}/>
       </button>
     </div>
   </header>

@@ -63,3 +63,9 @@ i {
   transform-origin: 50% 150%;
   rotate: calc((var(--place) - (var(--count) - 1) / 2) * 15deg);
 }
+
+.letter { position: absolute; inset: 3px auto auto 6px; color: #5c5036; font-size: 0.66rem; font-weight: 600; }
+
+@media (pointer: coarse) {
+  .letter { display: none; }
+}

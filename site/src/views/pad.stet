@@ -1,4 +1,5 @@
 // A hand's keys, with a row for each octave and a column for each size of handful.
+import ../keyboard
 import ../playback
 import ../rules/piece { Key, Piece, counts }
 import ../rules/pitch { octaves_from_top }
@@ -52,6 +53,7 @@ view KeyButton(target: Key, piece: Piece) {
     <span class="fan" style.--count={target.count}>
       for i in 0..target.count { <i style.--place={i}></i> }
     </span>
+    if keyboard.label_of(target) is some(label) { <span class="letter">{label}</span> }
   </button>
 }
 

@@ -1,0 +1,72 @@
+// Playing and giving commands from a computer's keyboard.
+import widgets/shortcuts { Command }
+import ./playback
+import ./rules/form { Kind }
+import ./rules/partners
+import ./rules/piece { Key }
+import ./rules/typing
+import ./session
+import ./views/help
+
+pub type Shortcut = next_offer | previous_offer | next_partner | listen | shuffle | help
+
+pub const commands: List<Command<Shortcut>> = [
+  Command { id: :next_offer, label: "Pick the next offered deck", keys: "right" },
+  Command { id: :previous_offer, label: "Pick the previous one", keys: "left" },
+  Command { id: :next_partner, label: "Add, change or drop the partner", keys: "shift+p" },
+  Command { id: :listen, label: "Listen, or stop", keys: "shift+l" },
+  Command { id: :shuffle, label: "Shuffle", keys: "shift+s" },
+  Command { id: :help, label: "Show this help", keys: "?" },
+]
+
+var listener = shortcuts.Listener()
+
+live has_second_hand = playback.shown.game.round.second is not none
+live bindings = typing.bindings(@has_second_hand)
+
+// Where both halves of the keyboard play a key, this gives the right half's label.
+pub fn label_of(key: Key) -> Text? {
+  @bindings.filter(binding => binding.key == key).map(binding => binding.label).last()
+}
+
+pub fn key_down(event: KeyEvent) {
+  if @listener.press(event, commands) is some(shortcut) {
+    if not event.repeat { run(shortcut) }
+    return
+  }
+
+  if event.ctrl or event.meta or event.alt or event.shift { return }
+  binding = @bindings.first_where(binding => binding.code == event.code) else return
+  event.prevent_default()
+  if not event.repeat { session.press(:keyboard(event.code), binding.key) }
+}
+
+pub fn key_up(event: KeyEvent) { session.lift(:keyboard(event.code)) }
+
+fn run(shortcut: Shortcut) {
+  match shortcut {
+    :next_offer => step_through_offers(1)
+    :previous_offer => step_through_offers(-1)
+    :next_partner => step_through_partners()
+    :listen => playback.listen_or_stop()
+    :shuffle => session.start_over(session.random_deck())
+    :help => help.open()
+  }
+}
+
+fn step_through_offers(direction: Int) {
+  game = session.piece.game
+  forms = game.offers().map(offer => offer.form)
+  if forms.is_empty() or playback.is_playing { return }
+  from = forms.find(game.next) else if direction > 0 { -1 } else { forms.size }
+  session.choose(forms[(from + direction).floor_mod(forms.size)].kind)
+}
+
+// After the last partner comes playing alone.
+fn step_through_partners() {
+  if playback.is_playing { return }
+  game = session.piece.game
+  relations: List<Kind> = partners.of(game.round.main.form, game.original).map(it => it.relation)
+  from = relations.find_where(relation => game.partner == relation) else -1
+  session.invite(relations.get(from + 1))
+}

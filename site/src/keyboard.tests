@@ -1,0 +1,69 @@
+import test_tabs { css, open_tab }
+import ./audio/speaker { Speaker }
+import ./helpers { Silence, berg, cards, heard, schoenberg }
+
+with test_tabs, Speaker = Silence {}
+
+test "the letter on each key plays that key" {
+  tab = open_tab(berg)
+  expect tab.texts(css(".letter")).join("") == "67890YUIOPHJKL;NM,./ZXCVB"
+  for key in ["h", "u", "z", "6"] { tab.press(key) }
+  expect heard() == ["G4", "B♭5 D5", "F♯2", "A6"]
+}
+
+test "a held key sounds once, until it's let go" {
+  tab = open_tab(berg)
+  tab.key_down("h")
+  tab.key_repeat("h")
+  expect heard() == ["G4"] and tab.count(css(".down")) == 1
+  tab.key_up("h")
+  expect tab.count(css(".down")) == 0
+}
+
+test "a held key is let go when the tab is left" {
+  tab = open_tab(berg)
+  tab.key_down("h")
+  tab.hide()
+  tab.show()
+  expect tab.count(css(".down")) == 0 and Speaker.damp.calls.size == 1
+}
+
+test "the browser's own shortcuts deal nothing, and nor do keys in a dialog" {
+  tab = open_tab(berg)
+  tab.press("ctrl+h")
+  tab.press("?")
+  expect tab.is_visible("Add a second hand")
+  tab.press("h")
+  tab.click("Close")
+  expect heard().is_empty() and not tab.is_visible("Add a second hand")
+}
+
+test "the arrows go through the offers, and do nothing before there are any" {
+  tab = open_tab(berg)
+  for key in ["right", "p", "p"] { tab.press(key) }
+  expect cards(tab).starts_with("G B♭ D")
+  tab.press("left")
+  expect tab.is_visible("Chosen: Flipped and reversed, up 4")
+  for _ in 0..2 { tab.press("right") }
+  expect tab.is_visible("Chosen: Flipped, up 10")
+}
+
+test "Shift+P goes through the partners, which the left half of the keyboard plays" {
+  tab = open_tab(schoenberg)
+  for _ in 0..2 { tab.press("shift+p") }
+  for key in ["s", "h"] { tab.press(key) }
+  expect heard() == ["E3 D3", "B♭4"]
+  tab.press("shift+p")
+  expect tab.is_visible("Leaves after this pass.")
+}
+
+test "Shift+L listens, and Shift+S shuffles" {
+  tab = open_tab(berg)
+  tab.press("shift+l")
+  expect not tab.is_visible("Stop")
+  tab.press("h")
+  tab.press("shift+l")
+  expect tab.is_visible("Stop") and heard() == ["G4", "G4"]
+  tab.press("shift+s")
+  expect tab.is_visible("Started a new piece.")
+}

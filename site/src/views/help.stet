@@ -1,0 +1,56 @@
+// How to play, and what the rules are.
+import widgets/dialog { Dialog }
+import widgets/shortcuts
+import ../keyboard
+import ../session
+
+var is_open = false
+
+pub fn open() {
+  session.lift_all()
+  @is_open = true
+}
+
+pub view Help() {
+  if @is_open {
+    <Dialog class="help" aria-label="How to play" on.close={@is_open = false}>
+      <header>
+        <h2>"How to play"</h2>
+        <button on.click={@is_open = false}>"Close"</button>
+      </header>
+      <div class="topics">
+        <Topic title="Deal">
+          "Twelve-tone music plays every note in a fixed order before any returns. Each tap deals "
+          "from the top of the deck: higher for a higher octave, further right for a bigger chord. "
+          "Hold a key to let it ring, or slide across the keys for a run."
+        </Topic>
+        <Topic title="Change decks">
+          "From the ninth card, you're offered your deck shifted, flipped, reversed, or flipped and "
+          "reversed. Each begins with one to three of the notes just heard, marked in gold. Pick one "
+          "before the next pass begins, or the same deck comes round again."
+        </Topic>
+        <Topic title="Add a second hand">
+          "A partner deck begins with the six notes that are missing from the main deck's first six. "
+          "The hands finish each half together: if one gets there first, its keys play the other's "
+          "cards until both are level."
+        </Topic>
+        <Topic title="Keep it">
+          "All that you play is recorded, with long silences cut to two seconds. The page's address "
+          "holds the whole piece, so bookmark it or send it to a friend."
+        </Topic>
+        <Topic title="Use the keyboard">
+          "Its right half is the main hand, with H for one card in the middle octave. Its left half "
+          "plays an octave lower, and is the second hand when there is one."
+        </Topic>
+        <shortcuts.Sheet commands={keyboard.commands}/>
+      </div>
+    </Dialog>
+  }
+}
+
+view Topic(title: Str, children: view()) {
+  <div>
+    <h3>{title}</h3>
+    <p>children()</p>
+  </div>
+}
