@@ -2,6 +2,7 @@
 import icons { Icon }
 import ./help
 import ../playback
+import ../rules/midi
 import ../rules/pitch { Voicing }
 import ../session
 import ./arrange { Arrange }
@@ -39,12 +40,25 @@ pub view Masthead() {
       >
         <Icon name={icons.link}/>
       </button>
+      <button
+        class="icon"
+        aria-label="Save as MIDI"
+        data-tip="Save as a MIDI file"
+        disabled={session.piece.chords.is_empty()}
+        on.click={save_midi()}
+      >
+        <Icon name={icons.download}/>
+      </button>
       <button class="icon" aria-label="How to play" data-tip="How to play" on.click={help.open()}>
         <Icon name={icons.circle_question_mark}/>
       </button>
     </div>
   </header>
   if @is_arranging { <Arrange on.close={@is_arranging = false}/> }
+}
+
+fn save_midi() {
+  Files.download(Files.from_bytes("twelve-card-piano.mid", "audio/midi", midi.write(session.piece)))
 }
 
 view VoicingSwitch() {

@@ -58,3 +58,15 @@ test "spread chords are stacked upward, and stay on after a shuffle" {
   tab.click("Shuffle")
   expect tab.is_checked("Spread chords")
 }
+
+test "what was played can be saved as a MIDI file" {
+  tab = open_tab(berg)
+  expect tab.is_disabled("Save as MIDI")
+  deal(tab, 1, octave: 5)
+  tab.click("Save as MIDI")
+  file = tab.downloads()[0]
+  expect file.name == "twelve-card-piano.mid"
+
+  // After the headers, G5 is struck at once.
+  expect file.body.starts_with("MThd") and file.body[22..26] == [0, 0x90, 79, 80]
+}

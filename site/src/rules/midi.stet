@@ -1,0 +1,69 @@
+// A piece as a standard MIDI file, with a channel for each hand.
+import ./piece { Piece }
+import ./pitch { Pitch }
+import ./round { Hand }
+
+// A file's tempo is two beats a second unless it says otherwise, so a tick is a millisecond.
+const ticks_a_beat = 500
+const velocity = 80
+
+const note_on: u8 = 0x90
+const note_off: u8 = 0x80
+const end_of_track: List<u8> = [0, 0xff, 0x2f, 0]
+
+data Tone { hand: Hand, pitch: Pitch, start: Int, end: Int }
+data Message { time: Int, bytes: List<u8> }
+
+pub fn write(piece: Piece) -> List<u8> {
+  var track = List<u8>(), time = 0
+  for message in tones(piece).flat_map(messages).sorted_by(message => message.time) {
+    track += variable_length(message.time - time) + message.bytes
+    time = message.time
+  }
+
+  // The header says that this is format 0, which has one track.
+  var header = List<u8>()
+  for field in [0, 1, ticks_a_beat] { header.put_be16(u16(field)) }
+
+  chunk("MThd", header) + chunk("MTrk", track + end_of_track)
+}
+
+// A channel can't hold one pitch twice, so a tone ends if its pitch is struck again.
+fn tones(piece: Piece) -> List<Tone> {
+  var found = List<Tone>(), latest = Map<(Hand, Pitch), Int>()
+  for chord in piece.chords {
+    hand = chord.handful.hand
+    for pitch in chord.pitches {
+      if latest.get((hand, pitch)) is some(i) { found[i].end = min(found[i].end, chord.start) }
+      latest[(hand, pitch)] = found.size
+      found.push(Tone { hand, pitch, start: chord.start, end: chord.end else piece.time })
+    }
+  }
+
+  found
+}
+
+fn messages(tone: Tone) -> List<Message> {
+  channel = u8(Int(tone.hand))
+  [
+    Message { time: tone.start, bytes: [note_on + channel, u8(tone.pitch), velocity] },
+    Message { time: tone.end, bytes: [note_off + channel, u8(tone.pitch), 0] },
+  ]
+}
+
+// Seven bits go in each byte, highest first, and every byte but the last has its top bit set.
+fn variable_length(number: Int) -> List<u8> {
+  var bytes: List<u8> = [u8(number % 128)], rest = number / 128
+  while rest > 0 {
+    bytes.insert(0, u8(128 + rest % 128))
+    rest /= 128
+  }
+
+  bytes
+}
+
+fn chunk(name: Str, body: [u8]) -> List<u8> {
+  var bytes: List<u8> = name.bytes
+  bytes.put_be32(u32(body.size))
+  bytes + body
+}
