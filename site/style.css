@@ -15,7 +15,9 @@
   --font-heading: "Iowan Old Style", "Palatino Linotype", Palatino, Georgia, "Liberation Serif", serif;
 }
 
-.piano dialog { background: var(--felt); color: var(--ivory); }
+.piano dialog { background: var(--felt); color: var(--ivory); --border: #fff2; }
+.piano dialog button:not(.primary, .order *) { background: #0004; }
+.piano dialog kbd { color: var(--ivory); }
 
 /* Notices stay clear of the keys and the offers. */
 .toasts { --toasts-inset: 10px auto auto max(12px, 50vw - 19rem); }
@@ -26,6 +28,7 @@
 html { background: var(--felt); }
 
 body {
+  min-height: 100dvh;
   background: radial-gradient(120% 90% at 50% 25%, #1c5744, var(--felt) 60%, #0b281f);
   color: var(--ivory);
 }
@@ -36,7 +39,7 @@ body {
   grid-template-columns: minmax(0, 1fr);
   gap: 16px;
   max-width: 1400px;
-  min-height: min(100dvh, 1000px);
+  min-height: min(100dvh, 1200px);
   margin: 0 auto;
   padding: 14px 24px 18px;
   background: none;
@@ -64,7 +67,10 @@ body {
 .choices { display: grid; grid-template-columns: minmax(320px, 1fr) minmax(0, 2.7fr); gap: 12px 24px; }
 
 .panel { display: grid; gap: 8px; align-content: start; min-width: 0; }
-.panel > header { display: flex; flex-wrap: wrap; align-items: baseline; gap: 0 10px; line-height: 20px; }
+
+/* A header stays on one line, so that the keys above it don't move while they're being played. */
+.panel > header { display: flex; align-items: baseline; gap: 0 10px; min-width: 0; height: 22px; white-space: nowrap; }
+.panel > header small { overflow: hidden; text-overflow: ellipsis; }
 
 /* A deck that can be picked. */
 .tile {
@@ -84,6 +90,31 @@ button.tile[aria-pressed="true"] { background: var(--hand); color: #fffdf6; box-
 .tile .notes { display: grid; grid-template-columns: repeat(6, minmax(0, 1fr)); gap: 1px; }
 .tile .notes > span { border-radius: 3px; font-size: 0.72rem; line-height: 1.5; text-align: center; }
 .tile .notes > .linked { background: var(--brass); color: var(--ebony); font-weight: 700; }
+
+/* A laptop's short window gives up some of the cards' height. */
+@media (height < 760px) and (width >= 700px) {
+  .piano { grid-template-rows: auto 124px minmax(250px, 1fr) auto; gap: 10px; padding-block: 8px 12px; }
+}
+
+@media (width < 1120px) {
+  .choices { grid-template-columns: minmax(0, 1fr); }
+  .choices > .next-deck { order: -1; }
+}
+
+/* On a narrow screen the pads go under the roll, where the thumbs are. */
+@media (width < 900px) {
+  .stage { display: grid; grid-template: minmax(0, 1fr) minmax(0, 1.1fr) / 1fr 1fr; }
+  .stage > .roll { grid-area: 1 / 1 / 2 / 3; }
+  .stage:not(:has(> :nth-child(3))) > .pad { grid-column: 1 / 3; }
+  .piano { grid-template-rows: auto 140px minmax(500px, 1fr) auto; }
+}
+
+@media (width < 700px) {
+  :root { --stage-top: 38px; }
+  .piano { grid-template-rows: auto 124px 440px auto; gap: 10px; min-height: 0; padding: 10px 10px 16px; }
+  .table-top > .dial { display: none; }
+  .panel > header { flex-wrap: wrap; height: auto; white-space: normal; }
+}
 
 @media (prefers-reduced-motion: reduce) {
   .piano * { animation: none !important; transition: none !important; }

@@ -56,3 +56,22 @@ test "the dealt cards are sounded in the octave that was pressed" {
   expect heard() == ["{names[0]}6", "{names[1]}2 {names[2]}2"]
   expect Speaker.damp.calls.size == 2
 }
+
+test "nothing is cut off, and the keys stay put as a partner joins and offers come" {
+  (width, height) = each((360, 740), (820, 1100), (1024, 768), (1366, 650))
+  tab = open_tab("/#ba2376845019")
+  tab.resize(width, height)
+  before = tab.bounding_box(css(".stage"))
+  tab.press("shift+p")
+  for key in ["p", "p", "p", "p", "left"] { tab.press(key) }
+  expect tab.count(css(".pad")) == 2 and tab.count(css(".chosen")) == 1
+  expect tab.bounding_box(css(".stage")) == before
+  expect not tab.overflows_horizontally(css("html, .tile, .pad, .deck h2"))
+}
+
+test "random use never breaks the page" {
+  set_time_limit(120s)
+  tab = open_tab("/")
+  tab.set_frame_rate(5)
+  tab.run_random_steps(60)
+}

@@ -13,6 +13,7 @@
 
 .welcome p { max-width: 27em; margin: 0; color: #554a2e; text-wrap: balance; }
 .welcome button { margin-top: 4px; pointer-events: auto; }
+.welcome span { display: inline-block; }
 .welcome b { color: var(--red); }
 
 .welcome p:first-child {
@@ -30,4 +31,8 @@
   color: var(--ivory);
   font-size: 0.75rem;
   font-variant-numeric: tabular-nums;
+}
+
+@media (width < 700px) {
+  .welcome { gap: 6px; font-size: 0.8rem; }
 }

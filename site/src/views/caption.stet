@@ -15,7 +15,7 @@ pub view Caption() {
 
 view Welcome() {
   <div class="welcome">
-    <p>"The deck chooses the notes. You choose the rest."</p>
+    <p>"The deck chooses the notes. " <span>"You choose the rest."</span></p>
     <p>
       "Tap the keys to deal. Tap "
       <b>"higher"</b>

@@ -92,11 +92,11 @@ li.dealt .note-card {
 li.dealt svg { display: none; }
 
 li.dealt b {
-  padding: 0.35em 0.3em;
-  min-width: 1.7em;
+  padding: 0.25em 0.1em;
+  min-width: 1.5em;
   border-radius: 1em;
   background: var(--hand);
-  font-size: min(40cqw, 40cqh, 1.15rem);
+  font-size: min(44cqw, 44cqh, 1.15rem);
   text-align: center;
 }
 

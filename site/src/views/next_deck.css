@@ -24,3 +24,19 @@ button.tile { animation: arrive 0.25s ease-out; }
 .waiting small { font-size: 0.75rem; line-height: 1.25; }
 
 @keyframes arrive { from { opacity: 0; translate: 0 8px; } }
+
+@media (width < 860px) {
+  .tile { grid-template-columns: minmax(0, 1fr); }
+  .tile > :global(.figure) { display: none; }
+}
+
+/* A phone has room for only how each deck begins. */
+@media (width < 700px) {
+  .offers { gap: 5px; }
+  .tile { align-content: space-between; height: 74px; padding: 6px; }
+  .tile strong { font-size: 0.7rem; }
+  .tile .notes { grid-template-columns: repeat(3, minmax(0, 1fr)); }
+  .notes > :nth-child(n + 4), .waiting small { display: none; }
+  .waiting { align-content: center; text-align: center; }
+  .open h2 { display: none; }
+}

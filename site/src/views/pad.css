@@ -1,4 +1,5 @@
 .pad {
+  container-type: inline-size;
   display: grid;
   grid-template-rows: var(--stage-top) minmax(0, 1fr);
   background: var(--ebony);
@@ -66,6 +67,14 @@ i {
 
 .letter { position: absolute; inset: 3px auto auto 6px; color: #5c5036; font-size: 0.66rem; font-weight: 600; }
 
-@media (pointer: coarse) {
+button.down .letter { color: var(--ivory); }
+
+@media (pointer: coarse) or (width < 700px) {
   .letter { display: none; }
+}
+
+@container (width < 250px) {
+  small span { display: none; }
+  .pad h2 { font-size: 0.7rem; }
+  .fan { scale: 0.75; }
 }

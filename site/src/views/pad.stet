@@ -17,7 +17,12 @@ pub view Pad(hand: Hand, piece: Piece) {
         if @dealer == hand { {title(hand)} } else { "Helping the {@dealer.name} hand catch up" }
       </h2>
       for count in counts {
-        <small aria-hidden="true">{count.with_noun("card", "cards")}</small>
+        <small aria-hidden="true">
+          "{count}"
+          <span>
+            if count == 1 { " card" } else { " cards" }
+          </span>
+        </small>
       }
     </header>
     <Surface class="keys" hand={hand} counts={counts}>

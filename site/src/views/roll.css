@@ -25,7 +25,9 @@
 
 .octave:nth-child(odd) { background: #b9a77c1c; }
 
-svg { position: absolute; inset: 0; width: 100%; height: 100%; overflow: visible; pointer-events: none; }
+/* Notes appear at the drawing's right edge, which leaves a margin for the outline of the next. */
+svg { overflow: visible; pointer-events: none; }
+.paper > svg { position: absolute; inset: 0; width: calc(100% - min(110px, 14%)); height: 100%; }
 
 .bar { stroke: #776944; stroke-width: 1; }
 .thread { stroke: var(--hand); stroke-width: 1.2; opacity: 0.45; }
@@ -60,3 +62,8 @@ text {
 
 .ghost .head { fill: #f7f0de; stroke: var(--hand); stroke-dasharray: 2.5 2; }
 .ghost text { fill: var(--hand); }
+
+@media (width < 900px) {
+  .head { r: 7.5px; }
+  text { font-size: 7.5px; }
+}

@@ -6,9 +6,6 @@ import ../rules/pitch { Pitch, octaves_from_top }
 import ./engraving { Mark, across, down }
 import ./surface { Surface }
 
-// Notes appear this many pixels from the right edge.
-const margin = 110.0
-
 pub view Roll(piece: Piece, playhead: Int, children: view()) {
   live marks = engraving.marks(piece.chords, piece.time)
 
@@ -17,7 +14,7 @@ pub view Roll(piece: Piece, playhead: Int, children: view()) {
       for octave in octaves_from_top { <div class="octave" aria-hidden="true">"C{octave}"</div> }
       <svg role="img" aria-label="{piece.chords.size.with_noun("handful", "handfuls")} played">
         <svg x="100%">
-          <g class="played" transform="translate({-margin - across(playhead)} 0)">
+          <g class="played" transform="translate({-across(playhead)} 0)">
             for mark in @marks { <Thread mark={mark}/> }
             for mark in @marks {
               <Sounded chord={mark.chord} until={mark.chord.end else playhead}/>
@@ -26,7 +23,7 @@ pub view Roll(piece: Piece, playhead: Int, children: view()) {
           if playback.aim is some(key) and not piece.held.has(key) {
             ghost = piece.preview(key)
             <g class="ghost {ghost.handful.hand.name}-hand">
-              <Heads pitches={ghost.pitches} x={24.0 - margin}/>
+              <Heads pitches={ghost.pitches} x={24.0}/>
             </g>
           }
         </svg>

@@ -22,7 +22,7 @@ pub view SecondHand(game: Game) {
           aria-label="{partner.relation.title} partner: {note.names(opening)}"
           on.click={session.invite(partner.relation)}
         >
-          <strong>"{partner.relation.title} partner"</strong>
+          <strong>{partner.relation.title}</strong>
           <span class="notes">
             for each in opening { <span>{note.name(each)}</span> }
           </span>

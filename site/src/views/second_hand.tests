@@ -15,7 +15,7 @@ fn duet() -> BrowserTab {
 
 test "only decks that share none of the first six notes are offered" {
   tab = open_tab(schoenberg)
-  expect tab.texts(css(".partners strong")) == ["Flipped partner", "Reversed partner"]
+  expect tab.texts(css(".partners strong")) == ["Flipped", "Reversed"]
   expect tab.texts(css(".partners .notes > span")).join(" ") == "E♭ A♭ C♯ D E G E D A♭ G E♭ C♯"
   expect tab.count(css(".pad")) == 1
 }
