@@ -48,11 +48,20 @@ button.down {
 }
 
 button:focus-visible { outline: 3px solid var(--hand); outline-offset: -5px; }
-button.beckons { animation: beckon 1.6s ease-in-out infinite; }
 
-@keyframes beckon { 50% { background: var(--brass); } }
+/* One key glows until the first card is dealt. */
+button.beckons::before {
+  content: "";
+  position: absolute;
+  inset: 0;
+  border-radius: inherit;
+  background: var(--brass);
+  animation: beckon 1.6s ease-in-out infinite;
+}
 
-.fan { display: grid; margin-top: -6px; pointer-events: none; }
+@keyframes beckon { 50% { opacity: 0.1; } }
+
+.fan { position: relative; display: grid; margin-top: -6px; pointer-events: none; }
 
 i {
   grid-area: 1 / 1;
