@@ -2,21 +2,33 @@
 import browser
 import router
 import widgets/toasts
+import ./playback
 import ./rules/link
 import ./session
 
-// What this page last put in the address, which there's no need to read back.
-var written = ""
+// What the page last wrote to the address or read from it, which there's no need to read again.
+var known = ""
 
 task read_address {
   restart on router.fragment()
 
   text = router.fragment()
-  if text.is_empty() or text == @written { return }
+  if text.is_empty() or text == @known { return }
   if link.read(text) is some(piece) {
+    @known = text
     session.start(piece)
+    if not session.piece.chords.is_empty() { offer_to_play() }
   } else {
     toasts.show("That link is damaged, so it couldn't be opened.", kind: :warning)
+  }
+}
+
+// A browser allows no sound until someone has clicked, so a piece can't play by itself.
+action offer_to_play() {
+  overlap if running
+
+  if await toasts.show_with_button("This link holds a piece of music.", "Play it") {
+    playback.listen()
   }
 }
 
@@ -29,8 +41,8 @@ task write_address {
 }
 
 fn write() {
-  @written = link.write(session.piece)
-  if router.fragment() != @written { router.replace("#{@written}") }
+  @known = link.write(session.piece)
+  if router.fragment() != @known { router.replace("#{@known}") }
 }
 
 pub action copy_link() {

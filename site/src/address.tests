@@ -1,6 +1,6 @@
 import test_tabs { css, open_tab, wait }
 import ./audio/speaker { Speaker }
-import ./helpers { Silence, berg, cards, deal, heard }
+import ./helpers { Silence, berg, cards, deal, heard, schoenberg }
 
 with test_tabs, Speaker = Silence {}
 
@@ -39,4 +39,22 @@ test "saving the piece disturbs neither the focus nor a key that's held" {
   wait(2s)
   expect tab.address() != berg
   expect tab.count(css(".down")) == 1 and tab.is_focused("Main hand: 1 card, octave 4")
+}
+
+test "a link with music in it offers to play, and one with only a deck doesn't" {
+  expect not open_tab(berg).is_visible("Play it")
+  tab = open_tab("{berg}GAAAGQH0")
+  tab.click("Play it")
+  expect heard() == ["G4 B♭4 D4"]
+}
+
+test "going to another link in the same tab, and straight back, loses nothing" {
+  tab = open_tab(berg)
+  deal(tab, 2)
+  wait(1s)
+  tab.visit(schoenberg)
+  expect cards(tab).starts_with("B♭ F C")
+  tab.back()
+  wait(1s)
+  expect cards(tab, ".dealt") == "G B♭"
 }

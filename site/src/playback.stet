@@ -59,7 +59,10 @@ task move_playhead {
 }
 
 pub fn listen_or_stop() {
-  if @is_playing { return stop() }
+  if @is_playing { stop() } else { listen() }
+}
+
+pub fn listen() {
   if session.piece.chords.is_empty() { return }
 
   // Any chord that's still held has to end before the piece is copied.
