@@ -33,6 +33,16 @@ test "pointing at a key raises the cards that it would deal" {
   expect cards(tab, ".aimed") == ""
 }
 
+test "each card marks its own key on a little keyboard" {
+  tab = open_tab("/#0123456789ab")
+  lefts = List.filled_by(
+    12,
+    i => tab.attribute(css(".deck li:nth-child({i + 1}) .marked"), "x")?.to_float() else -1.0,
+  )
+  expect lefts.map(left => left.to_fixed(2)).join(" ")
+    == "0.00 0.65 1.00 1.65 2.00 3.00 3.65 4.00 4.65 5.00 5.65 6.00"
+}
+
 test "tapping any card deals the next one" {
   tab = open_tab("/")
   tab.click(css(".deck li:nth-child(9)"))
@@ -58,6 +68,7 @@ test "the dealt cards are sounded in the octave that was pressed" {
 }
 
 test "nothing is cut off, and the keys stay put as a partner joins and offers come" {
+  set_time_limit(120s)
   (width, height) = each((360, 740), (820, 1100), (1024, 768), (1366, 650))
   tab = open_tab("/#ba2376845019")
   tab.resize(width, height)

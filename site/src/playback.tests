@@ -86,3 +86,13 @@ test "Show me plays a study on this deck, and leaves the piece untouched" {
   expect heard().join(" ").split(' ').list().size == 72
   expect tab.is_visible("Show me") and tab.is_disabled("Listen") and tab.address() == berg
 }
+
+test "no deck can be picked during a playback, whose offers aren't the piece's own" {
+  tab = short_piece()
+  expect tab.attribute(css(".choices"), "inert") is none
+  tab.click("Listen")
+  expect tab.attribute(css(".choices"), "inert") is not none
+  tab.press("shift+p")
+  tab.click("Stop")
+  expect tab.count(css(".pad")) == 1
+}

@@ -22,7 +22,8 @@ pub type Wait = Int where 0 <= it <= longest_wait
 // `wait` is the time since the step before.
 pub data Step { wait: Wait = 0, move: Move }
 
-// What one press sounded. `form` is the deck that it came from, and `end` is none while it's held.
+// What one press sounded. `form` is the main hand's deck at the time, and `end` is none while it's
+// held.
 pub type Chord {
   pub readonly handful: Handful,
   pub readonly pitches: List<Pitch>,
@@ -67,15 +68,9 @@ pub fn Piece.apply(edit self, step: Step) {
 
 // The chord that a key would sound if it were pressed now.
 pub fn Piece.preview(self, key: Key) -> Chord {
-  round = @game.round
-  handful = round.peek(key.hand, key.count)
-  form = if handful.hand == :second { round.second?.form } else { none }
-  Chord {
-    pitches: pitch.voice(handful.notes, key.octave, @voicing),
-    handful,
-    form: form else round.main.form,
-    start: @time,
-  }
+  handful = @game.round.peek(key.hand, key.count)
+  pitches = pitch.voice(handful.notes, key.octave, @voicing)
+  Chord { handful, pitches, form: @game.round.main.form, start: @time }
 }
 
 fn Piece.press(edit self, key: Key) {

@@ -44,8 +44,10 @@ test "a deck that's picked early stays chosen while the pass is finished" {
   tab.click(css(".offers button:first-child"))
   deal(tab, 2)
   expect tab.is_visible("Chosen: Shifted, up 1") and cards(tab, ".next") == "F"
+  expect tab.texts(css(".deck h2")) == ["Pass 1 Original 11 of 12 dealt"]
   deal(tab, 1)
   expect cards(tab) == "A♭ B E♭ G B♭ C♯ F A C D E F♯"
+  expect tab.texts(css(".deck h2")) == ["Pass 2 Shifted, up 1 0 of 12 dealt"]
 }
 
 test "a pick can be taken back" {
@@ -63,4 +65,14 @@ test "the dial lights the notes that were heard, and joins them in order" {
 
   // G is at seven o'clock, B♭ at ten and D at two.
   expect tab.attribute(css(".trail"), "points") == "-20.5,35.5 -35.5,-20.5 35.5,-20.5"
+}
+
+test "an offer's figure starts on its first note, and is the one on the dial once it's picked" {
+  tab = after([6, 6])
+  tab.click(reversed)
+  figure = tab.attribute(css(".offers [aria-pressed=true] polyline"), "points") else ""
+
+  // F is at five o'clock.
+  expect figure.starts_with("20.5,35.5 ")
+  expect tab.attribute(css(".ahead"), "points") == figure
 }

@@ -105,3 +105,15 @@ test "the paper deals one card, in the octave at the pointer's height" {
 
   expect heard() == ["G4", "B♭6", "D2", "F♯5"]
 }
+
+test "a thread runs from one note's head to the next one's" {
+  tab = open_tab(berg)
+  deal(tab, 1, octave: 6)
+  wait(1s)
+  deal(tab, 1, octave: 3)
+  for chord in 1..=2 {
+    head = css(".chord:nth-last-child({3 - chord}) .head")
+    expect tab.attribute(css(".thread"), "x{chord}") == tab.attribute(head, "cx")
+    expect tab.attribute(css(".thread"), "y{chord}") == tab.attribute(head, "cy")
+  }
+}

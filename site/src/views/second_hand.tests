@@ -25,6 +25,9 @@ test "the second hand deals from its own deck, and the dial shows who played wha
   expect cards(tab, hand: "second") == "E♭ A♭ C♯ D E G C B♭ F♯ F B A"
   deal(tab, 3, octave: 2, hand: "Second")
   deal(tab, 1)
+  expect tab.texts(css(".partners [aria-pressed=true] strong")) == ["Flipped"]
+  expect tab.texts(css(".deck h2"))
+    == ["Pass 1 Original 1 of 12 dealt", "Partner Flipped, up 5 3 of 12 dealt"]
   expect heard() == ["E♭2 A♭2 C♯2", "B♭4"]
   expect tab.texts(css(".pip.second-hand")) == ["C♯", "E♭", "A♭"]
   expect tab.texts(css(".pip.main-hand")) == ["B♭"]
