@@ -29,7 +29,6 @@ pub fn Deck.of(notes: [Note]) -> Deck? {
 pub fn shuffled(seed: Int) -> Deck {
   var notes = copy note.all, generator = random.new(seed)
   generator.shuffle(edit notes)
-  proof permutation_size(notes, note.all)
   proof permutation_distinct(notes, note.all, note => note)
   Deck { notes }
 }

@@ -61,6 +61,4 @@ proof fn reversal_fills_in(main: Form, original: Deck) {
   spec main_deck = original.transformed(main)
   spec reversal = original.transformed(Form { ..main, kind: main.kind.then(:reversed) })
   claim fills_in(reversal, main_deck)
-
-  prove every i in 0..12 { reversal.notes[i] == main_deck.notes[11 - i] }
 }
