@@ -6,13 +6,13 @@ import ./playback
 import ./session
 import ./views/caption { Caption }
 import ./views/cards { Decks }
+import ./views/dial { Dial }
+import ./views/help { Help }
+import ./views/masthead { Masthead }
+import ./views/next_deck { NextDeck }
 import ./views/pad { Pad }
 import ./views/roll { Roll }
 import ./views/second_hand { SecondHand }
-import ./views/dial { Dial }
-import ./views/next_deck { NextDeck }
-import ./views/help { Help }
-import ./views/masthead { Masthead }
 
 with Speaker = WebAudio {}
 

@@ -22,6 +22,17 @@ pub type Game {
 }
   claim not @round.is_complete() and is_from(@round, @original)
   claim every round in @finished { round.is_complete() and is_from(round, @original) }
+  // No round is left until each hand in it has played a whole, true transformation, in order.
+  claim every round in @finished {
+    is_whole(round.main, @original)
+      and if round.second is some(second) { is_whole(second, @original) }
+  }
+
+spec fn is_whole(pass: Pass, original: Deck) -> Bool {
+  pass.played == pass.deck.notes
+    and deck.has_each_note_once(pass.played)
+    and deck.is_transformation(pass.deck, original)
+}
 
 spec fn is_from(round: Round, original: Deck) -> Bool {
   round.main.deck == original.transformed(round.main.form)
@@ -69,6 +80,9 @@ pub fn Game.is_between_rounds(self) -> Bool { @round.heard.is_empty() and not @f
 
 // The round that was last heard from.
 pub fn Game.latest(self) -> read Round {
+  claim if not @round.heard.is_empty() { result == @round }
+  claim if @round.heard.is_empty() and @finished.last() is some(last) { result == last }
+
   if @is_between_rounds() { @finished[@finished.size - 1] } else { @round }
 }
 
@@ -102,6 +116,7 @@ pub fn Game.choose(edit self, kind: Kind?) {
 // Asks for a second hand, or for none. If it's too late for this round, that waits for the next.
 pub fn Game.invite(edit self, partner: Kind?) {
   claim every hand: Hand { @played(hand) == old @played(hand) }
+  claim if partner is none or partner == Kind.reversed { @partner == partner }
 
   second = second_pass(@round.main.form, partner, @original)
   if partner is not none and second is none { return }
