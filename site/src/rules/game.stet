@@ -54,6 +54,7 @@ pub fn Game.deal(edit self, asked: Hand, count: Count) -> Handful {
     @played(hand) == old @played(hand) + if hand == result.hand { result.notes } else { [] }
   }
 
+  claim @next == old @next
   claim if @finished.size > old @finished.size { @round.main.form == old @next }
 
   handful = @round.deal(asked, count)
@@ -116,6 +117,7 @@ pub fn Game.choose(edit self, kind: Kind?) {
 // Asks for a second hand, or for none. If it's too late for this round, that waits for the next.
 pub fn Game.invite(edit self, partner: Kind?) {
   claim every hand: Hand { @played(hand) == old @played(hand) }
+  claim @next == old @next and @round.main == old @round.main
   claim if partner is none or partner == Kind.reversed { @partner == partner }
 
   second = second_pass(@round.main.form, partner, @original)
