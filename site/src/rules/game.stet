@@ -90,9 +90,12 @@ pub fn Game.latest(self) -> read Round {
 // The offers stay open from near the end of a pass until the next one's first card.
 pub fn Game.offers(self) -> List<Offer> {
   claim result.size == if @round.main.dealt() >= 9 or @is_between_rounds() { 4 } else { 0 }
+  claim result.is_empty() or result.map(offer => offer.form.kind) == Kind.all
+  claim every offer in result { offer.deck == @original.transformed(offer.form) }
   claim every offer in result { deck.is_transformation(offer.deck, @original) }
   claim every offer in result {
     offers.begins_with_last(offer.deck, @latest().heard, offer.link)
+      and offers.has_longest_link(offer, @latest().heard, @original)
   }
 
   latest = @latest()

@@ -29,3 +29,8 @@ test "no deck of an offer's kind has a longer link" (seed: Int, other_seed: Int)
     }
   }
 }
+
+test "only the last three notes count, however many two hands have played" {
+  before = note.all[..each(0..=12)]
+  expect after(before + berg().notes, berg()).map(offer => offer.link) == [1, 1, 3, 3]
+}
