@@ -49,7 +49,7 @@ pub fn Game.new(take original: Deck) -> Game {
 }
 
 pub fn Game.deal(edit self, asked: Hand, count: Count) -> Handful {
-  claim result == (old @round).peek(asked, count)
+  claim result == (old @round).peek(asked, count) and (old @round).is_owed(result, asked, count)
   claim every hand: Hand {
     @played(hand) == old @played(hand) + if hand == result.hand { result.notes } else { [] }
   }

@@ -55,6 +55,24 @@ spec fn notes_by(hand: Hand, chord: Chord) -> [Note] {
 pub fn Piece.new(take original: Deck) -> Piece { Piece { game: Game(original) } }
 
 pub fn Piece.apply(edit self, step: Step) {
+  // A press adds one chord, which is the one that its key asks for. Nothing else adds any.
+  claim @chords.size == old @chords.size + if step.move is :press(_) { 1 } else { 0 }
+  claim if step.move is :press(key) {
+    chord = @chords[old @chords.size]
+    (old @game.round).is_owed(chord.handful, key.hand, key.count)
+      and pitch.is_placed(chord.pitches, chord.handful.notes, key.octave, old @voicing)
+      and chord.start == old @time + step.wait
+  }
+
+  // What has been recorded stays as it was, except that a chord may end.
+  claim every i, before in old @chords {
+    @chords[i].pitches == before.pitches
+      and @chords[i].handful == before.handful
+      and @chords[i].start == before.start
+  }
+
+  claim @steps == old @steps + [step] and @game.original == old @game.original
+
   @steps.push(step)
   @time += step.wait
   match step.move {

@@ -21,6 +21,20 @@ pub fn octave_of(pitch: Pitch) -> Octave { pitch / 12 - 1 }
 
 pub fn name(pitch: Pitch) -> Text { "{note.name(note_of(pitch))}{octave_of(pitch)}" }
 
+// A chord starts in its octave. Each later note of a spread one is the nearest above the one
+// before, unless that's off the top of the piano. Any other note is in the octave too.
+pub spec fn is_placed(pitches: [Pitch], notes: [Note], octave: Octave, voicing: Voicing) -> Bool {
+  pitches.size == notes.size and every i, note in notes {
+    in_octave = 60 + 12 * (octave - 4) + note
+    if i == 0 or voicing == :close {
+      pitches[i] == in_octave
+    } else {
+      above = pitches[i - 1] + (note - notes[i - 1]).floor_mod(12)
+      pitches[i] == if above <= 95 { above } else { in_octave }
+    }
+  }
+}
+
 pub fn voice(notes: [Note], octave: Octave, voicing: Voicing) -> List<Pitch> {
   claim result.map(note_of) == notes
   claim every i, pitch in result {
@@ -30,6 +44,8 @@ pub fn voice(notes: [Note], octave: Octave, voicing: Voicing) -> List<Pitch> {
       octave_of(pitch) >= octave
     }
   }
+
+  claim is_placed(result, notes, octave, voicing)
 
   var pitches = List<Pitch>()
   for note in notes {

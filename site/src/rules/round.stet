@@ -82,6 +82,23 @@ pub fn Round.played(self, hand: Hand) -> List<Note> {
   }
 }
 
+// What a tap is owed. It's dealt by the hand that was asked if that has a card to play, and it has
+// as many cards as were asked for if the hand that deals has that many.
+pub spec fn Round.is_owed(self, handful: Handful, asked: Hand, count: Count) -> Bool {
+  (handful.hand == asked) == (@playable(asked).size > 0)
+    and handful.notes.size == min(count, @playable(handful.hand).size)
+    and handful.notes == @playable(handful.hand)[..handful.notes.size]
+    and handful.position == @played(handful.hand).size
+}
+
+// The cards that a hand may play now. That's the rest of its deck, or just the rest of its first
+// six until both hands have played theirs.
+spec fn Round.playable(self, hand: Hand) -> [Note] {
+  second = @second else return if hand == :main { @main.deck.notes[@main.dealt()..] } else { [] }
+  own = if hand == :main { @main } else { second }
+  own.deck.notes[own.dealt()..if @main.dealt() >= 6 and second.dealt() >= 6 { 12 } else { 6 }]
+}
+
 // The position that neither hand may pass yet.
 fn Round.limit(self) -> Int {
   second = @second else return deck.size
@@ -91,6 +108,10 @@ fn Round.limit(self) -> Int {
 // What a tap would deal. A hand with no card that it may play takes the other's, so no tap is lost.
 pub fn Round.peek(self, asked: Hand, count: Count) -> Handful {
   proved require not @is_complete()
+  claim @is_owed(result, asked, count)
+
+  // No tap is silent, and no chord is bigger than the one that was asked for.
+  claim 1 <= result.notes.size <= count
 
   if @second is some(second)
       and second.dealt() < @limit()
@@ -111,6 +132,7 @@ fn Round.top_of(self, pass: Pass, hand: Hand, count: Count) -> Handful {
 pub fn Round.deal(edit self, asked: Hand, count: Count) -> Handful {
   proved require not @is_complete()
   claim result == (old self).peek(asked, count) and 1 <= result.notes.size <= count
+  claim (old self).is_owed(result, asked, count)
   claim @heard == old @heard + result.notes
   claim every hand: Hand {
     @played(hand) == old @played(hand) + if hand == result.hand { result.notes } else { [] }
