@@ -9,6 +9,9 @@ pub table Kind | is_flipped: Bool | is_reversed: Bool | title: Str {
 
 // The kind that comes of doing one and then the other. Two flips cancel, as do two reversals.
 pub fn Kind.then(self, other: Kind) -> Kind {
+  claim result.is_flipped == (@is_flipped != other.is_flipped)
+  claim result.is_reversed == (@is_reversed != other.is_reversed)
+
   kind_with(@is_flipped != other.is_flipped, @is_reversed != other.is_reversed)
 }
 
