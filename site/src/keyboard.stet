@@ -2,7 +2,6 @@
 import widgets/shortcuts { Command }
 import ./playback
 import ./rules/form { Kind }
-import ./rules/partners
 import ./rules/piece { Key }
 import ./rules/typing
 import ./session
@@ -66,7 +65,7 @@ fn step_through_offers(direction: Int) {
 fn step_through_partners() {
   if playback.is_playing { return }
   game = session.piece.game
-  relations: List<Kind> = partners.of(game.round.main.form, game.original).map(it => it.relation)
+  relations: List<Kind> = game.partners().map(it => it.relation)
   from = relations.find_where(relation => game.partner == relation) else -1
   session.invite(relations.get(from + 1))
 }

@@ -3,7 +3,7 @@ import ./deck { Deck }
 import ./form { Form, Kind }
 import ./note { Note }
 import ./offers { Offer }
-import ./partners
+import ./partners { Partner }
 import ./pass { Pass }
 import ./round { Count, Hand, Handful, Round }
 
@@ -27,6 +27,20 @@ pub type Game {
     is_whole(round.main, @original)
       and if round.second is some(second) { is_whole(second, @original) }
   }
+  // The partner that's picked always has a tile, whichever deck the main hand has gone on to.
+  claim if @partner is some(relation) { partners.exists(relation, @round.main.form, @original) }
+  // Until it's too late to change it, as it never is when a round begins, the second hand has the
+  // deck on that tile. With none picked, there's no second hand.
+  claim if @round.can_seat() { seats_tile(@round, @partner, @original) }
+
+spec fn seats_tile(round: Round, picked: Kind?, original: Deck) -> Bool {
+  (round.second is none) == (picked is none)
+    and every tile in partners.of(round.main.form, original) {
+      if picked == tile.relation {
+        round.second?.deck == tile.deck and round.second?.form == tile.form
+      }
+    }
+}
 
 spec fn is_whole(pass: Pass, original: Deck) -> Bool {
   pass.played == pass.deck.notes
@@ -55,10 +69,18 @@ pub fn Game.deal(edit self, asked: Hand, count: Count) -> Handful {
   }
 
   claim @next == old @next
-  claim if @finished.size > old @finished.size { @round.main.form == old @next }
+  claim @partner == old @partner
+  claim if @finished.size > old @finished.size {
+    @round.main.form == old @next and @round.can_seat()
+  }
+
+  // Neither hand's deck changes in the middle of a round.
+  claim @latest().main.deck == old @round.main.deck
+    and @latest().second?.deck == old @round.second?.deck
 
   handful = @round.deal(asked, count)
   if @round.is_complete() {
+    proof partner_follows(@partner, @round.main.form, @next, @original)
     @finished.push(replace(edit @round, lay_out(@next, @partner, @original)))
   }
 
@@ -66,9 +88,22 @@ pub fn Game.deal(edit self, asked: Hand, count: Count) -> Handful {
 }
 
 fn lay_out(main: Form, partner: Kind?, original: Deck) -> Round {
+  proved require if partner is some(relation) { partners.exists(relation, main, original) }
+  claim seats_tile(result, partner, original)
+
   var round = Round(Pass(main, original))
   round.seat(second_pass(main, partner, original))
   round
+}
+
+proof fn partner_follows(partner: Kind?, from: Form, to: Form, original: Deck) {
+  claim if partner is some(relation) and partners.exists(relation, from, original) {
+    partners.exists(relation, to, original)
+  }
+
+  if partner is some(relation) and partners.exists(relation, from, original) {
+    partners.follows(relation, from, to, original)
+  }
 }
 
 fn second_pass(main: Form, partner: Kind?, original: Deck) -> Pass? {
@@ -114,7 +149,19 @@ pub fn Game.choose(edit self, kind: Kind?) {
 
   offered = @offers().map(offer => offer.form)
   @next = offered.first_where(form => kind == form.kind) else @latest().main.form
-  if @is_between_rounds() { @round = lay_out(@next, @partner, @original) }
+  if @is_between_rounds() {
+    proof partner_follows(@partner, @round.main.form, @next, @original)
+    @round = lay_out(@next, @partner, @original)
+  }
+}
+
+// The partners on offer, which the page shows as tiles.
+pub fn Game.partners(self) -> List<Partner> {
+  claim result == partners.of(@round.main.form, @original) and not result.is_empty()
+  claim every tile in result { partners.shares_none(tile.deck, @round.main.deck) }
+  claim every tile in result { deck.is_transformation(tile.deck, @original) }
+
+  partners.of(@round.main.form, @original)
 }
 
 // Asks for a second hand, or for none. If it's too late for this round, that waits for the next.
@@ -122,6 +169,16 @@ pub fn Game.invite(edit self, partner: Kind?) {
   claim every hand: Hand { @played(hand) == old @played(hand) }
   claim @next == old @next and @round.main == old @round.main
   claim if partner is none or partner == Kind.reversed { @partner == partner }
+
+  // Picking a tile gives the second hand the very deck that it shows, unless it's too late.
+  claim every tile in old @partners() {
+    if partner == tile.relation {
+      @partner == partner and if old @round.can_seat() { @round.second?.deck == tile.deck }
+    }
+  }
+
+  claim if partner is none and old @round.can_seat() { @round.second is none }
+  claim if not old @round.can_seat() { @round == old @round }
 
   second = second_pass(@round.main.form, partner, @original)
   if partner is not none and second is none { return }
@@ -131,5 +188,7 @@ pub fn Game.invite(edit self, partner: Kind?) {
 
 // How the second hand that's playing now stands to the main one.
 pub fn Game.seated(self) -> Kind? {
+  claim if @round.can_seat() { result == @partner }
+
   @round.second.map(second => second.form.kind.then(@round.main.form.kind))
 }

@@ -56,7 +56,11 @@ pub fn Round.new(take main: Pass) -> Round {
 }
 
 // A second hand can come, go or change its deck until it has played, or the first half is over.
-pub fn Round.can_seat(self) -> Bool { @main.dealt() <= half and (@second?.dealt() else 0) == 0 }
+pub fn Round.can_seat(self) -> Bool {
+  claim result == (@played(:main).size <= 6 and @played(:second).is_empty())
+
+  @main.dealt() <= half and (@second?.dealt() else 0) == 0
+}
 
 pub fn Round.seat(edit self, take second: Pass?) {
   proved require @can_seat()

@@ -14,7 +14,7 @@ pub view SecondHand(game: Game) {
       }
     </header>
     <div class="partners">
-      for partner in partners.of(game.round.main.form, game.original) key partner.relation {
+      for partner in game.partners() key partner.relation {
         opening = partner.deck.notes[..half]
         <button
           class="plain tile"

@@ -76,3 +76,22 @@ test "a key is let go even if its pad leaves while it's held" {
   tab.finger_up()
   expect tab.count(css(".chord.held")) == 0
 }
+
+test "each tile shows the six cards that it lays out and plays, also after a change of deck" {
+  // Webern's row has a partner of every kind.
+  tab = open_tab("/#ba2376845019")
+  for _ in 0..2 { deal(tab, 6) }
+  tab.click(css(".offers button:nth-child(4)"))
+  first_six = ":nth-child(-n + 6)"
+  var shown = ""
+  for position in 1..=4 {
+    tile = ".partners button:nth-child({position})"
+    shown = tab.texts(css("{tile} .notes > span")).join(" ")
+    tab.click(css(tile))
+    expect cards(tab, first_six, hand: "second") == shown
+    expect Set.of(tab.texts(css(".deck li{first_six}"))).size == 12
+  }
+
+  deal(tab, 6, hand: "Second")
+  expect heard().last()?.replace("4", "") == shown
+}
