@@ -27,11 +27,22 @@ pub type Game {
     is_whole(round.main, @original)
       and if round.second is some(second) { is_whole(second, @original) }
   }
+  claim repeats_none_in_twelve(@heard()) and (@heard().size - @round.heard.size) % 12 == 0
+  // Until decks are offered none can be picked, so the same one is due to come round again.
+  claim if @round.main.dealt() < 9 { @next == @round.main.form }
   // The partner that's picked always has a tile, whichever deck the main hand has gone on to.
   claim if @partner is some(relation) { partners.exists(relation, @round.main.form, @original) }
   // Until it's too late to change it, as it never is when a round begins, the second hand has the
   // deck on that tile. With none picked, there's no second hand.
   claim if @round.can_seat() { seats_tile(@round, @partner, @original) }
+
+pub spec fn repeats_none_in_twelve(notes: [Note]) -> Bool {
+  every later in 0..notes.size {
+    every earlier in 0..later {
+      if earlier / 12 == later / 12 { notes[earlier] != notes[later] }
+    }
+  }
+}
 
 spec fn seats_tile(round: Round, picked: Kind?, original: Deck) -> Bool {
   (round.second is none) == (picked is none)
@@ -58,7 +69,13 @@ pub spec fn Game.played(self, hand: Hand) -> [Note] {
   @finished.flat_map(round => round.played(hand)) + @round.played(hand)
 }
 
+// Every note that has been dealt, by either hand, in order.
+pub spec fn Game.heard(self) -> [Note] { @finished.flat_map(round => round.heard) + @round.heard }
+
 pub fn Game.new(take original: Deck) -> Game {
+  claim result.original == original and result.round.main.deck == original
+  claim result.heard().is_empty() and result.partner is none
+
   Game { round: Round(Pass(Form {}, original)), original }
 }
 
@@ -68,6 +85,7 @@ pub fn Game.deal(edit self, asked: Hand, count: Count) -> Handful {
     @played(hand) == old @played(hand) + if hand == result.hand { result.notes } else { [] }
   }
 
+  claim @heard() == old @heard() + result.notes
   claim @next == old @next
   claim @partner == old @partner
   claim if @finished.size > old @finished.size {
@@ -112,7 +130,11 @@ fn second_pass(main: Form, partner: Kind?, original: Deck) -> Pass? {
 }
 
 // Whether a round has just ended, and no card of the next has been dealt.
-pub fn Game.is_between_rounds(self) -> Bool { @round.heard.is_empty() and not @finished.is_empty() }
+pub fn Game.is_between_rounds(self) -> Bool {
+  claim result == (@finished.size > 0 and every hand: Hand { @round.played(hand).is_empty() })
+
+  @round.heard.is_empty() and not @finished.is_empty()
+}
 
 // The round that was last heard from.
 pub fn Game.latest(self) -> read Round {
@@ -145,14 +167,18 @@ pub fn Game.choose(edit self, kind: Kind?) {
     if kind == offer.form.kind { @next == offer.form }
   }
 
-  claim if old @is_between_rounds() { @round.main.form == @next }
+  claim if kind is none or (old @offers()).is_empty() { @next == old @latest().main.form }
+  claim if old @is_between_rounds() { @round.main.form == @next } else { @round == old @round }
+  claim @heard() == old @heard() and @partner == old @partner
 
   offered = @offers().map(offer => offer.form)
-  @next = offered.first_where(form => kind == form.kind) else @latest().main.form
+  next = offered.first_where(form => kind == form.kind) else @latest().main.form
   if @is_between_rounds() {
-    proof partner_follows(@partner, @round.main.form, @next, @original)
-    @round = lay_out(@next, @partner, @original)
+    proof partner_follows(@partner, @round.main.form, next, @original)
+    @round = lay_out(next, @partner, @original)
   }
+
+  @next = next
 }
 
 // The partners on offer, which the page shows as tiles.
@@ -167,7 +193,7 @@ pub fn Game.partners(self) -> List<Partner> {
 // Asks for a second hand, or for none. If it's too late for this round, that waits for the next.
 pub fn Game.invite(edit self, partner: Kind?) {
   claim every hand: Hand { @played(hand) == old @played(hand) }
-  claim @next == old @next and @round.main == old @round.main
+  claim @next == old @next and @round.main == old @round.main and @heard() == old @heard()
   claim if partner is none or partner == Kind.reversed { @partner == partner }
 
   // Picking a tile gives the second hand the very deck that it shows, unless it's too late.

@@ -46,10 +46,18 @@ pub type Piece {
   claim every hand: Hand {
     @chords.flat_map(chord => notes_by(hand, chord)) == @game.played(hand)
   }
+  claim @chords.flat_map(chord => chord.handful.notes) == @game.heard()
   claim every _, position in @held { 0 <= position < @chords.size }
 
 spec fn notes_by(hand: Hand, chord: Chord) -> [Note] {
   if chord.handful.hand == hand { chord.handful.notes } else { [] }
+}
+
+// The rule as a listener would put it. Count off a whole piece's notes in twelves, whichever hands
+// and decks they came from, and no twelve has a note twice.
+pub proof fn no_note_returns_early(piece: Piece) {
+  spec notes = piece.chords.flat_map(chord => chord.handful.notes)
+  claim game.repeats_none_in_twelve(notes)
 }
 
 pub fn Piece.new(take original: Deck) -> Piece { Piece { game: Game(original) } }

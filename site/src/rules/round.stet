@@ -27,6 +27,7 @@ pub type Round {
       if (earlier < 12) == (later < 12) { @heard[earlier] != @heard[later] }
     }
   }
+  claim if (@second?.dealt() else 0) == 0 { @heard == @main.played }
   claim match @second {
     none => @heard == @main.played
     some(second) => partners.fills_in(second.deck, @main.deck)
@@ -68,10 +69,9 @@ pub fn Round.seat(edit self, take second: Pass?) {
     pass.dealt() == 0 and partners.fills_in(pass.deck, @main.deck)
   }
 
-  claim @second == second and @main == old @main
+  claim @second == second and @main == old @main and @heard == old @heard
 
   @second = second
-  @heard = @main.played
 }
 
 pub fn Round.is_complete(self) -> Bool {
