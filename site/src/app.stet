@@ -14,6 +14,9 @@ import ./views/pad { Pad }
 import ./views/roll { Roll }
 import ./views/second_hand { SecondHand }
 
+// Nothing on the page strikes a note but the sounding of a move in a piece.
+claim never uses Speaker.strike except [speaker.sound]
+
 with Speaker = WebAudio {}
 
 view Page() {

@@ -78,6 +78,10 @@ pub fn invite(partner: Kind?) { @piece.apply(Step { move: :invite(partner) }) }
 pub fn set_voicing(voicing: Voicing) { @piece.apply(Step { move: :voice(voicing) }) }
 
 fn record(move: Move) {
+  // The move is made first, so the chord that's sounded is the new one.
+  claim before speaker.sound(sounded, made) { sounded == move and made.steps.last()?.move == move }
+  claim speaker.sound.calls.size == 1
+
   @piece.apply(Step { wait: wait_so_far(), move })
   @last_step_at = Clock.monotonic()
   @playhead = @piece.time

@@ -11,6 +11,14 @@ pub port Speaker {
 
 // Sounds a move that has just been made in a piece.
 pub fn sound(move: Move, piece: Piece) {
+  claim if move is :press(key) and piece.chords.last() is some(chord) {
+    Speaker.strike(key, chord.pitches) called and Speaker.strike.calls.size == 1
+  } else {
+    Speaker.strike never called
+  }
+
+  claim if move is :lift(key) { Speaker.damp(key) called } else { Speaker.damp never called }
+
   match move {
     :press(key) => if piece.chords.last() is some(chord) { Speaker.strike(key, chord.pitches) }
     :lift(key) => Speaker.damp(key)

@@ -72,6 +72,25 @@ pub fn Piece.apply(edit self, step: Step) {
       and chord.start == old @time + step.wait
   }
 
+  // Each other move does what it names.
+  claim if step.move is :lift(key) {
+    not @held.has(key) and if (old @held).get(key) is some(i) { @chords[i].end == @time }
+  }
+
+  claim if step.move is :choose(kind) {
+    every offer in (old @game).offers() {
+      if kind == offer.form.kind { @game.next == offer.form }
+    }
+  }
+
+  claim if step.move is :invite(kind) {
+    every tile in (old @game).partners() {
+      if kind == tile.relation { @game.partner == kind }
+    }
+  }
+
+  claim @voicing == if step.move is :voice(voicing) { voicing } else { old @voicing }
+
   // What has been recorded stays as it was, except that a chord may end.
   claim every i, before in old @chords {
     @chords[i].pitches == before.pitches
