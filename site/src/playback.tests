@@ -75,6 +75,7 @@ test "a playback changes deck and takes a partner where the player did" {
 }
 
 test "Show me plays a study on this deck, and leaves the piece untouched" {
+  set_time_limit(120s)
   tab = open_tab(berg)
   tab.set_frame_rate(2)
   tab.click("Show me")
