@@ -46,7 +46,8 @@ body {
   color: var(--ivory);
 }
 
-.piano section h2 { font: 600 0.9rem var(--font-sans); }
+/* :where lets a view's own styles override this. */
+:where(.piano section) h2 { font: 600 0.9rem var(--font-sans); }
 .piano section small { color: var(--soft); font-weight: 400; }
 
 .table-top { display: flex; gap: 24px; }
@@ -70,6 +71,7 @@ body {
 
 /* A header stays on one line, so that the keys above it don't move while they're being played. */
 .panel > header { display: flex; align-items: baseline; gap: 0 10px; min-width: 0; height: 22px; white-space: nowrap; }
+.panel > header h2 { flex: none; }
 .panel > header small { overflow: hidden; text-overflow: ellipsis; }
 
 /* A deck that can be picked. */
@@ -110,7 +112,7 @@ button.tile[aria-pressed="true"] { background: var(--hand); color: #fffdf6; box-
 }
 
 @media (width < 700px) {
-  :root { --stage-top: 38px; }
+  .roll { --stage-top: 38px; }
   .piano { grid-template-rows: auto 124px 440px auto; gap: 10px; min-height: 0; padding: 10px 10px 16px; }
   .table-top > .dial { display: none; }
   .panel > header { flex-wrap: wrap; height: auto; white-space: normal; }

@@ -1,4 +1,4 @@
-import test_tabs { css, open_tab }
+import test_tabs { BoundingBox, BrowserTab, css, open_tab }
 import ./helpers { Silence, cards, deal, heard }
 
 with test_tabs, Speaker = Silence {}
@@ -67,17 +67,80 @@ test "the dealt cards are sounded in the octave that was pressed" {
   expect Speaker.damp.calls.size == 2
 }
 
+// Each of these has to hold all of its text, and the number is how much of its foot is covered.
+const frames: List<(Text, F64)> = [
+  (".masthead", 0.0),
+  (".deck", 0.0),
+  (".note-card", 0.0),
+  (".roll", 0.0),
+  (".pad header", 4.0),
+  (".keys button", 0.0),
+  (".panel > header", 0.0),
+  (".tile", 0.0),
+]
+
+const text_tags = ":is(h1, h2, p, label, small, strong, b, span, .link)"
+
+// Layout rounds, so half a pixel doesn't count.
+fn is_inside(text: BoundingBox, frame: BoundingBox) -> Bool {
+  text.x > frame.x - 0.5
+    and text.y > frame.y - 0.5
+    and text.x + text.width < frame.x + frame.width + 0.5
+    and text.y + text.height < frame.y + frame.height + 0.5
+}
+
+// Where there's text that's too wide for its place, or that runs over any edge of its frame.
+fn cut_off(tab: BrowserTab) -> List<Text> {
+  one_liners: List<Text> = ["html", ".tile", ".pad", ".deck h2", ".tile strong", ".panel small"]
+  var found = one_liners.filter(selector => tab.overflows_horizontally(css(selector)))
+  for (selector, covered) in frames {
+    texts = css("{selector} {text_tags}")
+    if tab.count(texts) == 0 { continue }
+    boxes = tab.bounding_boxes(css(selector))
+      .map(box => BoundingBox { ..box, height: box.height - covered })
+    if not tab.bounding_boxes(texts).all(text => boxes.any(box => is_inside(text, box))) {
+      found.push(selector)
+    }
+  }
+
+  found
+}
+
 test "nothing is cut off, and the keys stay put as a partner joins and offers come" {
   set_time_limit(120s)
-  (width, height) = each((360, 740), (820, 1100), (1024, 768), (1366, 650))
+  (width, height) = each(
+    (320, 640),
+    (360, 740),
+    (390, 800),
+    (700, 800),
+    (820, 1100),
+    (1024, 768),
+    (1120, 760),
+    (1366, 650),
+  )
   tab = open_tab("/#ba2376845019")
+  tab.set_reduced_motion(true)
+  tab.set_frame_rate(5)
   tab.resize(width, height)
   before = tab.bounding_box(css(".stage"))
-  tab.press("shift+p")
-  for key in ["p", "p", "p", "p", "left"] { tab.press(key) }
+  expect cut_off(tab) == []
+
+  // The partner has the longest title, and each hand in turn gets to its half first.
+  for _ in 0..4 { tab.press("shift+p") }
+  keys = tab.bounding_boxes(css(".keys"))
+  tab.press("g")
+  expect tab.is_visible("Helping the main hand catch up") and cut_off(tab) == []
+  expect tab.bounding_boxes(css(".keys")) == keys
+  for key in ["p", "p", "a", "left", "shift+p"] { tab.press(key) }
+  expect tab.is_visible("Helping the second hand catch up")
+    and tab.is_visible("Leaves after this pass.")
+  expect tab.has_text(css(".chosen"), "Flipped and reversed, up") and cut_off(tab) == []
+  expect tab.bounding_box(css(".stage")) == before
+
+  for key in ["shift+p", "p", "left"] { tab.press(key) }
   expect tab.count(css(".pad")) == 2 and tab.count(css(".chosen")) == 1
   expect tab.bounding_box(css(".stage")) == before
-  expect not tab.overflows_horizontally(css("html, .tile, .pad, .deck h2"))
+  expect cut_off(tab) == []
 }
 
 test "random use never breaks the page" {

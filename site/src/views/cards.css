@@ -74,6 +74,10 @@ rect { fill: #fffdf6; stroke: #8a8170; stroke-width: 0.07; }
 rect.black { fill: var(--ebony); stroke: none; }
 rect.marked { fill: var(--hand); }
 
+@media (width < 380px) {
+  h2 { font-size: 0.75rem; }
+}
+
 @container (height < 76px) or (width < 44px) {
   svg { display: none; }
 }

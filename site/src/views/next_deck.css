@@ -1,4 +1,4 @@
-.next-deck { --hand: var(--red); }
+.next-deck { --hand: var(--red); container-type: inline-size; }
 .open h2 { color: var(--brass); }
 .open header small { color: var(--ivory); }
 
@@ -25,6 +25,11 @@ button.tile { animation: arrive 0.25s ease-out; }
 
 @keyframes arrive { from { opacity: 0; translate: 0 8px; } }
 
+/* Once a deck is picked, its name needs the room. */
+@container (width < 880px) {
+  header:has(.chosen) .advice { display: none; }
+}
+
 @media (width < 860px) {
   .tile { grid-template-columns: minmax(0, 1fr); }
   .tile > :global(.figure) { display: none; }
@@ -33,7 +38,7 @@ button.tile { animation: arrive 0.25s ease-out; }
 /* A phone has room for only how each deck begins. */
 @media (width < 700px) {
   .offers { gap: 5px; }
-  .tile { align-content: space-between; height: 74px; padding: 6px; }
+  .tile { align-content: space-between; height: auto; min-height: 74px; padding: 6px; }
   .tile strong { font-size: 0.7rem; }
   .tile .notes { grid-template-columns: repeat(3, minmax(0, 1fr)); }
   .notes > :nth-child(n + 4), .waiting small { display: none; }

@@ -13,7 +13,12 @@ pub view NextDeck(game: Game) {
   <section class="panel next-deck" class.open={not @offers.is_empty()} aria-label="Next deck">
     <header>
       <h2>"Next deck"</h2>
-      <small role="status">{guidance(game)}</small>
+      <small role="status">
+        {guidance(game)}
+        if not @offers.is_empty() {
+          <span class="advice">" Pick a deck that begins there."</span>
+        }
+      </small>
       if @is_changing {
         <span class="chosen">"Chosen: {game.next.title()}"</span>
         <button class="link" on.click={session.choose(none)}>"Keep the same deck"</button>
@@ -40,7 +45,7 @@ fn guidance(game: Game) -> Text {
   latest = game.latest()
   if latest.main.dealt() < offers_open_at { return "Offered from the ninth card of each pass." }
   just_heard = latest.heard[latest.heard.size - longest_link..]
-  "You just heard {note.names(just_heard)}. Pick a deck that begins there."
+  "You just heard {note.names(just_heard)}."
 }
 
 table explanation(kind: Kind) -> Str {

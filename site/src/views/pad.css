@@ -8,14 +8,23 @@
 
 header {
   display: grid;
-  grid-template-columns: repeat(5, 1fr);
-  align-content: center;
+  grid-template: 1fr auto / repeat(5, 1fr);
+  align-items: center;
+  padding-bottom: 2px;
   border-bottom: 4px solid var(--hand);
   text-align: center;
   white-space: nowrap;
 }
 
-h2 { grid-column: 1 / -1; line-height: 1.3; }
+/* In a narrow pad this is small enough for two lines to fit. */
+h2 {
+  grid-column: 1 / -1;
+  margin: 0;
+  font-size: clamp(0.7rem, 4.8cqw, 0.9rem);
+  line-height: 1.1;
+  white-space: normal;
+}
+
 small { font-size: 0.7rem; line-height: 1.3; }
 
 .keys {
@@ -84,6 +93,5 @@ button.down .letter { color: var(--ivory); }
 
 @container (width < 250px) {
   small span { display: none; }
-  .pad h2 { font-size: 0.7rem; }
   .fan { scale: 0.75; }
 }

@@ -13,5 +13,9 @@ button.link { margin-inline-start: auto; color: var(--brass); font-size: 0.8rem;
 .tile .notes > span { background: var(--hand); color: #fffdf6; font-weight: 600; }
 .tile[aria-pressed="true"] .notes > span { background: var(--ivory); color: var(--hand); }
 
+@media (width < 360px) {
+  .tile strong { font-size: 0.7rem; }
+}
+
 /* With room to spare, the notes are the shape of cards. */
 .partners:not(:has(> :nth-child(3))) .notes > span { padding-block: 9px; }
