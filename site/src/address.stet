@@ -34,7 +34,7 @@ action offer_to_play() {
 
 // Browsers limit how often an address may change, so this waits for a pause.
 task write_address {
-  restart on session.piece.game.original, session.piece.steps.size, router.fragment()
+  restart on session.piece_number, session.piece.steps.size, router.fragment()
 
   await sleep(400ms)
   write()

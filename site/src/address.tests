@@ -58,3 +58,16 @@ test "going to another link in the same tab, and straight back, loses nothing" {
   wait(1s)
   expect cards(tab, ".dealt") == "G B♭"
 }
+
+test "an Undo is saved, even to a piece with the same deck and as many steps" {
+  tab = open_tab(berg)
+  deal(tab, 1)
+  tab.click("Arrange")
+  tab.click("Start with this deck")
+  deal(tab, 3)
+  wait(1s)
+  tab.click("Undo")
+  wait(1s)
+  tab.reload()
+  expect cards(tab, ".dealt") == "G"
+}

@@ -14,6 +14,9 @@ pub type Finger = pointer(id: Int) | keyboard(code: Text)
 
 pub var piece = Piece(random_deck())
 
+// Counts the pieces that have been started. Within one, steps are only ever added.
+pub var piece_number = 0
+
 // How far the piece has got, in milliseconds.
 pub var playhead = 0
 
@@ -28,6 +31,7 @@ pub fn start(take other: Piece) {
   lift_all()
   @playhead = other.time
   @piece = other
+  @piece_number += 1
 }
 
 pub fn random_deck() -> Deck { deck.shuffled(Random.below(1 << 50)) }
