@@ -1,6 +1,6 @@
 import codec
 import ./helpers { berg }
-import ./piece { Key, Step }
+import ./piece { Key, Step, Wait }
 
 fn piece_of(steps: [Step]) -> Piece {
   var piece = Piece(berg())
@@ -38,4 +38,67 @@ test "a pitch that's still held is ended before it's struck again" {
   ]
   expect tones(piece_of(steps)).filter(tone => tone.pitch == 67).map(tone => (tone.start, tone.end))
     == [(0, 9), (9, 14)]
+}
+
+// Plays a file as a synthesizer would. It fails on a note that's struck while it's still sounding,
+// that's ended without having been struck, or that never ends.
+fn played_back(file: [u8]) -> List<Tone> {
+  track = file[22..file.size - 4]
+  expect file.be32(18) == u32(track.size + 4) and file.ends_with([0, 0xff, 0x2f, 0])
+
+  var found = List<Tone>(), sounding = Map<(u8, u8), Int>(), at = 0, time = 0
+  while at < track.size {
+    var wait = 0
+    loop {
+      wait = wait * 128 + Int(track[at] % 128)
+      at += 1
+      if track[at - 1] < 128 { break }
+    }
+
+    time += wait
+    (status, channel, number) = (track[at] / 16, track[at] % 16, track[at + 1])
+    expect status == if sounding.has((channel, number)) { 8 } else { 9 }
+    if sounding.swap_remove((channel, number)) is some(i) {
+      found[i].end = time
+    } else {
+      expect track[at + 2] > 0
+      sounding[(channel, number)] = found.size
+      found.push(Tone { hand: Hand.all[Int(channel)], pitch: Int(number), start: time, end: time })
+    }
+
+    at += 3
+  }
+
+  expect sounding.is_empty()
+  found
+}
+
+// With few keys, they often meet on one pitch.
+data Touch { hand: Hand, is_handful: Bool, is_press: Bool, wait: Wait }
+
+test "a file holds every note, until its key is lifted or its hand strikes it again" (
+  touches: List<Touch>,
+) {
+  var piece = piece_of([Step { move: :invite(:reversed) }])
+  for touch in touches + touches + touches {
+    key = Key { hand: touch.hand, count: if touch.is_handful { 6 } else { 2 }, octave: 4 }
+    piece.apply(Step {
+      wait: touch.wait,
+      move: if touch.is_press { :press(key) } else { :lift(key) },
+    })
+  }
+
+  var wanted = List<Tone>()
+  for i, chord in piece.chords {
+    hand = chord.handful.hand
+    for pitch in chord.pitches {
+      again = piece.chords[i + 1..].first_where(
+        later => later.handful.hand == hand and later.pitches.has(pitch)
+      )
+      end = min(chord.end else piece.time, again?.start else piece.time)
+      wanted.push(Tone { hand, pitch, start: chord.start, end })
+    }
+  }
+
+  expect played_back(write(piece)) == wanted
 }
