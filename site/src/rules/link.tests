@@ -24,6 +24,46 @@ test "the text of a link is fixed" {
   expect write(piece) == "{berg_digits}GAAAGQH0fwAAgwAA"
 }
 
+test "every move keeps the number that it has in links" {
+  for number in 0..120 {
+    key = Key {
+      hand: Hand.all[number / 60],
+      count: number % 60 / 10 + 1,
+      octave: number % 10 / 2 + 2,
+    }
+
+    expect moves[number] == if number % 2 == 0 { Move.press(key) } else { Move.lift(key) }
+  }
+
+  kinds: List<Kind?> = [none, :shifted, :flipped, :reversed, :both]
+  expect moves[120..130] == kinds.flat_map(kind => [Move.choose(kind), Move.invite(kind)])
+  expect moves[130..132] == [Move.voice(:close), Move.voice(:spread)]
+}
+
+// A link names only the kind of deck that was picked. So where several decks would do, changing
+// which is offered would change the music in old links. This link takes each kind of offer alone,
+// and then each kind of partner, for which Webern's row has ties.
+test "a link goes on picking the same decks" {
+  steps = "NgAANgAAegAANgAANgAAfAAANgAANgAAfgAANgAANgAAgAAAewAANgAAcgAANgAAcgAAfAAA"
+    + "fQAANgAAcgAANgAAcgAAgAAAgQAANgAAcgAANgAAcgAAegAAfwAANgAAcgAANgAAcgAAfgAA"
+  piece = read("ba2376845019{steps}") else panic("the link is whole")
+  titles = piece.game.finished.map(round => {
+    partner = round.second?.form.title() else "alone"
+    "{round.main.form.title()} | {partner}"
+  })
+
+  expect titles == [
+    "Original | alone",
+    "Shifted, up 10 | alone",
+    "Flipped, up 11 | alone",
+    "Reversed, up 11 | alone",
+    "Flipped and reversed | Flipped and reversed, up 2",
+    "Flipped, up 2 | Shifted, up 5",
+    "Flipped and reversed, up 5 | Shifted, up 6",
+    "Shifted, up 4 | Reversed, up 4",
+  ]
+}
+
 test "a link that was cut short keeps its whole steps" {
   expect read("{berg_digits}GAAAGQH0GA")?.chords.size == 1
 }

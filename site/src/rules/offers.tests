@@ -34,3 +34,10 @@ test "only the last three notes count, however many two hands have played" {
   before = note.all[..each(0..=12)]
   expect after(before + berg().notes, berg()).map(offer => offer.link) == [1, 1, 3, 3]
 }
+
+// Old links rely on this, since they name only the kind of deck that was picked.
+test "of decks with equally long links, the one that starts on the earliest note is offered" {
+  // C E A♭ has the same notes when it's shifted up by four or by eight.
+  original = Deck.of([0, 4, 8, 1, 2, 3, 5, 6, 7, 9, 10, 11]) else panic("this is a deck")
+  expect summary(after([4, 0, 8], original)[0]) == "Shifted, up 4: E A♭ C"
+}
