@@ -67,3 +67,21 @@ test "Shift+L listens, and Shift+S shuffles" {
   tab.press("shift+s")
   expect tab.is_visible("Started a new piece.")
 }
+
+test "the keys that aren't letters play the keys that they're printed on" {
+  tab = open_tab(berg)
+  for key in [";", ",", ".", "/"] {
+    tab.key_down(key)
+    expect tab.texts(css(".down .letter")) == [key]
+    tab.key_up(key)
+  }
+}
+
+test "a held key is damped when a link replaces the piece" {
+  tab = open_tab(berg)
+  tab.key_down("h")
+  tab.visit(schoenberg)
+  expect Speaker.damp.calls.size == 1
+  tab.key_up("h")
+  expect Speaker.damp.calls.size == 1 and cards(tab).starts_with("B♭ F C")
+}

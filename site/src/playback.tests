@@ -97,3 +97,41 @@ test "no deck can be picked during a playback, whose offers aren't the piece's o
   tab.click("Stop")
   expect tab.count(css(".pad")) == 1
 }
+
+test "stopping damps every key that the playback is holding" {
+  tab = open_tab(berg)
+  for key in ["h", "u", "z"] { tab.key_down(key) }
+  wait(1s)
+  tab.click("Listen")
+  wait(500ms)
+  expect tab.count(css(".down")) == 3
+  tab.click("Stop")
+  expect Speaker.damp.calls[3..].map(call => call.args.key.octave).sorted() == [2, 4, 5]
+}
+
+test "a recording starts at its first note, and cuts a wait with a key held to eight seconds" {
+  tab = open_tab(berg)
+  tab.set_frame_rate(2)
+  wait(3s)
+  tab.key_down("h")
+  wait(20s)
+  tab.key_up("h")
+  tab.click("Listen")
+  expect tab.is_visible("0:00 of 0:08") and heard() == ["G4", "G4"]
+}
+
+test "a friend with the link hears just what was played, through every kind of move" {
+  set_time_limit(120s)
+  tab = open_tab(berg)
+  tab.set_frame_rate(2)
+  for key in ["h", "p", "c", "right", "right", "m", "shift+p", "g", "k"] { tab.press(key) }
+  tab.click("Spread chords")
+  for key in ["o", "p", "s", "left", "b", "shift+p", "9", "h"] { tab.press(key) }
+  wait(1s)
+  played = heard()
+  expect played.size == 12
+  friend = open_tab(tab.address(), browser: "friend")
+  friend.click("Play it")
+  wait(2s)
+  expect heard() == played + played
+}

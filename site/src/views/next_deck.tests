@@ -76,3 +76,13 @@ test "an offer's figure starts on its first note, and is the one on the dial onc
   expect figure.starts_with("20.5,35.5 ")
   expect tab.attribute(css(".ahead"), "points") == figure
 }
+
+test "each of the four tiles lays out the deck that it shows" {
+  tab = after([6, 6])
+  for position in 1..=4 {
+    tile = ".offers button:nth-child({position})"
+    shown = tab.texts(css("{tile} .notes > span")).join(" ")
+    tab.click(css(tile))
+    expect cards(tab) == shown and tab.attribute(css(tile), "aria-pressed") == "true"
+  }
+}

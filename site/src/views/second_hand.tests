@@ -95,3 +95,32 @@ test "each tile shows the six cards that it lays out and plays, also after a cha
   deal(tab, 6, hand: "Second")
   expect heard().last()?.replace("4", "") == shown
 }
+
+test "tapping the partner's cards deals from the partner" {
+  tab = duet()
+  tab.click(css(".deck.second-hand li:nth-child(5)"))
+  expect heard() == ["E♭4"] and cards(tab, ".dealt") == ""
+}
+
+test "every key of each pad deals what it says, from its own hand's deck" {
+  set_time_limit(120s)
+  tab = duet()
+  tab.set_frame_rate(2)
+  decks = ["B♭ F C B A F♯ C♯ E♭ G A♭ D E", "E♭ A♭ C♯ D E G C B♭ F♯ F B A"]
+  var wanted = List<Text>(), position = 0
+
+  // These counts fill each half exactly, so no handful is cut short.
+  for octave in 2..=6 {
+    for count in [6, 4, 2, 3, 2, 1] {
+      for i, hand in ["Main", "Second"] {
+        deal(tab, count, octave: octave, hand: hand)
+        notes = decks[i].split(' ').list()[position..position + count]
+        wanted.push(notes.map(name => "{name}{octave}").join(" "))
+      }
+
+      position = (position + count) % 12
+    }
+  }
+
+  expect heard() == wanted
+}
