@@ -75,6 +75,8 @@ pub fn Round.seat(edit self, take second: Pass?) {
 }
 
 pub fn Round.is_complete(self) -> Bool {
+  claim result == (@heard.size == if @second is none { 12 } else { 24 })
+
   @main.is_complete() and (@second?.is_complete() else true)
 }
 
