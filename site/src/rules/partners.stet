@@ -92,7 +92,6 @@ proof fn second_halves_follow(partner: Deck, main: Deck) {
     spec firsts = partner.notes[..6] + main.notes[..6]
     pigeonhole_in_range(firsts, note => note, 0, 12)
     prove every i in 6..12 { firsts.has(partner.notes[i]) }
-    prove every i in 6..12 { main.notes[..6].has(partner.notes[i]) }
   }
 }
 
@@ -149,6 +148,7 @@ proof fn cards_stay_apart(
   spec new_main = original.transformed(to).notes[j]
   claim (partner == main) == (new_partner == new_main)
 
+  // Both pairs come from the same two cards of the original. A base is a card before its shift.
   spec axis = 2 * original.notes[0]
   spec partner_source = original.notes[if to.kind.then(relation).is_reversed { 11 - i } else { i }]
   spec main_source = original.notes[if to.kind.is_reversed { 11 - j } else { j }]
@@ -163,11 +163,14 @@ proof fn cards_stay_apart(
   prove main == (main_base + from.shift).floor_mod(12)
   if from.kind.is_flipped == to.kind.is_flipped {
     prove new_main == (main_base + to.shift).floor_mod(12)
-    prove new_partner == (partner_base + carried(shift, from, to)).floor_mod(12)
+
+    // The interval between the two cards is what it was.
     prove (new_partner - new_main - (partner - main)).floor_mod(12) == 0
   } else {
     prove new_main == (axis - main_base + to.shift).floor_mod(12)
     prove new_partner == (axis - partner_base + carried(shift, from, to)).floor_mod(12)
+
+    // The interval between the two cards is turned upside down.
     prove (new_partner - new_main + (partner - main)).floor_mod(12) == 0
   }
 }
