@@ -91,6 +91,12 @@ pub fn Piece.apply(edit self, step: Step) {
 
   claim @voicing == if step.move is :voice(voicing) { voicing } else { old @voicing }
 
+  // A pick stays until it's replaced or taken back.
+  claim if step.move is not :choose(_) { @game.next == old @game.next }
+  claim if step.move is not :invite(_) { @game.partner == old @game.partner }
+  claim if step.move is :choose(none) { @game.next == (old @game).latest().main.form }
+  claim if step.move is :invite(none) { @game.partner is none }
+
   // What has been recorded stays as it was, except that a chord may end.
   claim every i, before in old @chords {
     @chords[i].pitches == before.pitches
