@@ -2,10 +2,12 @@
 
 An instrument made of twelve note cards, which must all be played before any returns. The deck chooses the notes, and you choose the rhythm, the register and the chords. The page synthesizes its own piano.
 
-    stet run --watch    # serves it at http://127.0.0.1:8080
-    stet test           # needs Node 22.15 or later, and Chromium
+    stet run --watch        # serves it at http://127.0.0.1:8080
+    stet test --scripts     # needs Node 22.15 or later, and Chromium
     stet prove
-    stet release        # writes the site to site/dist
+    stet release --scripts  # writes the site to site/dist
+
+Without `--scripts`, nothing listens to the page's real sound.
 
 It's written in Stet, whose pages are experimental. It has only been tried in Chromium.
 
@@ -21,30 +23,40 @@ It's written in Stet, whose pages are experimental. It has only been tried in Ch
 
 - Offers open at the main hand's ninth card, and close at the next pass's first. They're renewed at each tap, so they always begin with notes that were really just heard, from either hand. A deck that's picked early stays picked. If none is, the same deck comes round again.
 - "Begin with the notes just heard" means that a deck's first one, two or three notes are the last one, two or three heard, in any order. The new pass still plays all twelve. An offer can be the original, or the deck that's in play, if that fits best.
-- A handful never runs on into the next pass, so the last may be short.
+- A handful never runs on into the next pass, so the last may be short. With two hands, it doesn't run on past the sixth card either.
 - Two hands finish each half of their decks together, which keeps the twelve-note rule true of all that's heard. The keys of a hand that gets there first play the other's cards until they're level.
-- A partner joins at once in the first half of a pass, and otherwise at the next pass. Once it has played a card, it finishes its deck. When the main deck changes, the partner changes to match.
+- A partner joins at once in the first half of a pass, and otherwise at the next pass. Once it has played a card, it finishes its deck. When the main deck changes, the partner changes to match. A tile shows the partner for the main deck that's laid out now.
 - A chord stays inside the chosen octave, unless **Spread chords** stacks it upward from there.
+- A link names only the kind of deck that was picked, so which deck wins a tie must never change.
 - The recording cuts a silence to two seconds, and a wait with a key held to eight.
 
 ## What's proved
 
-These hold for every deck and every sequence of moves. The claims are in site/src/rules.
+These hold for every deck and every sequence of moves. The claims are in site/src/rules, apart from the last.
 
 - A deck has each of the twelve notes exactly once, however it was shuffled, arranged, transformed or read from a link.
 - Every completed pass, by either hand, has each note exactly once, in its deck's order.
-- With two hands, no note returns within a round's first twelve notes, or within its second twelve.
+- Count off a whole piece's notes in twelves, from both hands together, and no twelve has a note twice.
+- A tap deals from the hand that was asked if that hand has a card that it may play, and otherwise from the other. It deals as many cards as were asked for, or all that the hand may play if that's fewer, and never none.
 - Every offered deck is a true transformation of the original: it has the original's intervals, upright or inverted, forward or backward. So is every partner that's offered.
-- Four decks are offered from the ninth card until the next pass begins. Each starts with a note or notes just heard, and the one that's picked is the one that's laid out next.
-- A partner is offered only if its first six notes share none with the main deck's first six. There's always at least one.
-- The recorded chords hold just the notes that each hand dealt, in order. Placing a handful in an octave never changes its notes.
+- One deck of each kind is offered from the ninth card until the next pass begins. Each starts with the last one, two or three notes heard, and no deck of its kind starts with more of those three.
+- The deck that's picked is the one that's laid out next. With no pick, the same deck comes round again.
+- A partner is offered only if its first six notes share none with the main deck's first six. Every kind that has such a deck is offered once, and there's always at least one.
+- The second hand gets the very deck that's offered for the kind that was picked. It joins, changes or leaves at once if it hasn't played and the main hand isn't past its sixth card, and otherwise at the next pass. That kind is still on offer whichever deck the main hand goes on to.
+- Each press records one chord, of just the notes that it dealt, in the octave that was pressed or spread upward from there. Its pitches and its start never change afterward.
+- A press that the page records sends the speaker the piece's newest chord, once. Nothing but a recorded or replayed press strikes a note. These claims are in session, audio/speaker and app, and rest on Stet's experimental model of a page.
+
+The proofs begin at a move, such as a press of one key, and end at the lists that the views are given and the pitches that the speaker is sent. What's before and after those is only tested.
 
 ## What's only tested
 
-- That each offer has the longest link that its kind allows, that no kind of partner is missed, and when a partner joins or leaves.
-- All that the page shows and does: the cards, dial and roll, the pointer, touch and keyboard, timing, playback, Undo and the layout at four sizes.
-- That a link reads back as the same piece, and the bytes of a MIDI file.
-- The sound. Tests check which pitches are sent to the speaker, the tuning of four synthesized notes, and that the browser's audio runs without a fault. The pitch and level of its real output were measured once by hand. Nobody has judged the tone by ear.
+- That a pointer, a finger or the keyboard makes the move that it should, and that the cards, tiles, dial and roll show what the rules give them. So are timing, playback, Undo and keeping the piece in the address.
+- The sound. test/sound.mjs plays the built page in Chromium and renders its audio into memory. It finds the dealt pitches there and no others, for all 60 pitches and each size of handful, and checks the damping and the level. It can't tell a note from an overtone of a lower one, and it doesn't check the echo. Nobody has judged the tone by ear.
+- That no text runs out of its place, at eight window sizes from 320 pixels wide, in the test machine's fonts. That leaves out the dialogs, and the writing on the dial and the roll's notes.
+- That a link reads back as the same piece, and that an old link keeps its meaning.
+- That a MIDI file holds every note, at the time and for the length that it was played.
+
+It isn't proved that the page never panics. Sums of times, and a few indexes and conversions, are checked as it runs.
 
 ## The code
 
