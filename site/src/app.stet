@@ -14,8 +14,9 @@ import ./views/pad { Pad }
 import ./views/roll { Roll }
 import ./views/second_hand { SecondHand }
 
-// Nothing on the page strikes a note but the sounding of a move in a piece.
+// Nothing on the page strikes a note but the sounding of a move that's recorded or replayed.
 claim never uses Speaker.strike except [speaker.sound]
+claim never uses speaker.sound except [session.record, playback.play]
 
 with Speaker = WebAudio {}
 
