@@ -71,3 +71,15 @@ test "an Undo is saved, even to a piece with the same deck and as many steps" {
   tab.reload()
   expect cards(tab, ".dealt") == "G"
 }
+
+test "a reload in the middle of steady playing keeps what was played" {
+  tab = open_tab(berg)
+  tab.set_frame_rate(2)
+  for _ in 0..10 {
+    tab.press("h")
+    wait(300ms)
+  }
+
+  tab.reload()
+  expect tab.count(css(".chord")) >= 9
+}
