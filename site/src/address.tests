@@ -1,6 +1,9 @@
-import test_tabs { css, open_tab, wait }
+import random
+import test_tabs { BrowserTab, css, open_tab, wait }
 import ./audio/speaker { Speaker }
 import ./helpers { Silence, berg, cards, deal, heard, schoenberg }
+import ./rules/piece { Piece }
+import ./rules/pitch
 
 with test_tabs, Speaker = Silence {}
 
@@ -82,4 +85,29 @@ test "a reload in the middle of steady playing keeps what was played" {
 
   tab.reload()
   expect tab.count(css(".chord")) >= 9
+}
+
+// The piece that a reload would open.
+fn saved(tab: BrowserTab) -> Piece {
+  (_, fragment) = tab.address().cut('#')
+  link.read(fragment else "") else panic("the address holds a piece")
+}
+
+// A run in Chromium takes seconds, so this draws a few long cases instead of hundreds.
+test "whatever the rhythm, each chord is in the address within half a second" {
+  set_time_limit(120s)
+  longest_gap = each(50, 350, 900)
+  tab = open_tab(berg)
+  tab.set_frame_rate(2)
+  var generator = random.new(longest_gap), struck_at = List<Int>(), now = 0
+  for _ in 0..24 {
+    tab.press(["h", "p", "shift+p", "right"][generator.below(4)])
+    if heard().size > struck_at.size { struck_at.push(now) }
+    gap = generator.below(longest_gap)
+    wait(Duration.from_ms(gap))
+    now += gap
+    chords = saved(tab).chords.map(chord => chord.pitches.map(pitch.name).join(" "))
+    expect chords.size >= struck_at.count(time => time <= now - 500)
+    expect chords == heard()[..chords.size]
+  }
 }
