@@ -32,17 +32,25 @@ action offer_to_play() {
   }
 }
 
-// Browsers limit how often an address may change, so this waits for a pause.
 task write_address {
   restart on session.piece_number, session.piece.steps.size, router.fragment()
 
-  await sleep(400ms)
-  write()
+  write_until_saved()
 }
 
-fn write() {
+// Browsers limit how often an address may change, so a step that comes soon after a write waits.
+action write_until_saved() {
+  skip if running
+
+  while write() { await sleep(400ms) }
+}
+
+// Returns false if the address already held the piece.
+fn write() -> ignorable Bool {
   @known = link.write(session.piece)
-  if router.fragment() != @known { router.replace("#{@known}") }
+  if router.fragment() == @known { return false }
+  router.replace("#{@known}")
+  true
 }
 
 pub action copy_link() {
