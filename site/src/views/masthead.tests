@@ -70,3 +70,24 @@ test "what was played can be saved as a MIDI file" {
   // After the headers, G5 is struck at once.
   expect file.body.starts_with("MThd") and file.body[22..26] == [0, 0x90, 79, 80]
 }
+
+test "a piece that was shuffled away can still be had once its Undo has gone" {
+  tab = open_tab(berg)
+  tab.set_frame_rate(2)
+  deal(tab, 3)
+  tab.press("shift+s")
+  test_tabs.wait(11s)
+  expect not tab.is_visible("Undo")
+  tab.back()
+  expect cards(tab) == berg_cards and cards(tab, ".dealt") == "G B♭ D"
+}
+
+test "a deck that was arranged has an Undo, even before it's played" {
+  tab = open_tab("/")
+  tab.click("Arrange")
+  tab.click(css(".famous button", showing: "Berg"))
+  tab.click("Start with this deck")
+  tab.click("Shuffle")
+  tab.click("Undo")
+  expect cards(tab) == berg_cards
+}
