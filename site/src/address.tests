@@ -111,3 +111,55 @@ test "whatever the rhythm, each chord is in the address within half a second" {
     expect chords == heard()[..chords.size]
   }
 }
+
+// The ways to put one piece in another's place.
+type Exit = shuffle | arrange | undo | link
+
+fn leave(tab: BrowserTab, exit: Exit) {
+  match exit {
+    :shuffle => tab.press("shift+s")
+    :arrange => {
+      tab.click("Arrange")
+      tab.click(css(".famous button", showing: "Webern"))
+      tab.click("Start with this deck")
+    }
+    :undo => tab.click("Undo")
+    :link => {
+      wait(500ms)
+      tab.visit("{berg}GAAAGQH0")
+    }
+  }
+}
+
+fn on_show(tab: BrowserTab) -> (Text, Int) { (cards(tab), tab.count(css(".chord"))) }
+
+test "however a piece that was played or arranged is replaced, Back returns to it" {
+  set_time_limit(120s)
+  exit = each(Exit.all)
+  is_played = each(true, false)
+  tab = open_tab(schoenberg)
+  tab.set_frame_rate(2)
+  tab.press("h")
+  first = on_show(tab)
+  tab.click("Arrange")
+  tab.click(css(".famous button", showing: "Dallapiccola"))
+  tab.click("Start with this deck")
+  if is_played {
+    for key in ["h", "k", "u"] { tab.press(key) }
+  }
+
+  second = on_show(tab)
+  leave(tab, exit)
+  third = on_show(tab)
+  wait(1s)
+  tab.reload()
+  for earlier in [second, first] {
+    tab.back()
+    expect on_show(tab) == earlier
+  }
+
+  for later in [second, third] {
+    tab.forward()
+    expect on_show(tab) == later
+  }
+}
