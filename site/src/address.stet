@@ -4,6 +4,7 @@ import router
 import widgets/toasts
 import ./playback
 import ./rules/link
+import ./rules/piece { Piece }
 import ./session
 
 // What the page last wrote to the address or read from it, which there's no need to read again.
@@ -51,6 +52,13 @@ fn write() -> ignorable Bool {
   if router.fragment() == @known { return false }
   router.replace("#{@known}")
   true
+}
+
+// Gives the next piece a place of its own in the tab's history, so that Back returns to this one.
+pub fn step_to(next: Piece) {
+  write()
+  @known = link.write(next)
+  router.step("#{@known}")
 }
 
 pub action copy_link() {

@@ -48,7 +48,7 @@ fn run(shortcut: Shortcut) {
     :previous_offer => step_through_offers(-1)
     :next_partner => step_through_partners()
     :listen => playback.listen_or_stop()
-    :shuffle => session.start_over(session.random_deck())
+    :shuffle => session.shuffle()
     :help => help.open()
   }
 }

@@ -1,5 +1,6 @@
 // The piece that's being played, and the fingers that are playing it.
 import widgets/toasts
+import ./address
 import ./audio/speaker
 import ./playback
 import ./rules/deck { Deck }
@@ -23,6 +24,9 @@ pub var playhead = 0
 // The key that the mouse is over.
 pub var aim: Key? = none
 
+// The deck that the last shuffle gave. Any other was arranged, or came by a link.
+var shuffled = @piece.game.original
+
 var fingers = Map<Finger, Key>()
 var last_step_at = Clock.monotonic()
 
@@ -34,7 +38,13 @@ pub fn start(take other: Piece) {
   @piece_number += 1
 }
 
-pub fn random_deck() -> Deck { deck.shuffled(Random.below(1 << 50)) }
+fn random_deck() -> Deck { deck.shuffled(Random.below(1 << 50)) }
+
+pub fn shuffle() {
+  original = random_deck()
+  start_over(original)
+  @shuffled = original
+}
 
 pub fn start_over(original: Deck) {
   var fresh = Piece(original)
@@ -42,14 +52,16 @@ pub fn start_over(original: Deck) {
   swap_for(fresh, "Started a new piece.")
 }
 
-// Nothing that was played is lost without the chance to have it back.
+// A piece that was played or arranged gets an Undo, and stays in the tab's history after that.
 action swap_for(other: Piece, notice: Text) {
   overlap if running
 
   lift_all()
   before = @piece
+  is_worth_keeping = not before.chords.is_empty() or before.game.original != @shuffled
+  if is_worth_keeping { address.step_to(other) }
   start(other)
-  if not before.chords.is_empty() and await toasts.show_with_button(notice, "Undo") {
+  if is_worth_keeping and await toasts.show_with_button(notice, "Undo") {
     swap_for(before, "Went back to the earlier piece.")
   }
 }

@@ -36,7 +36,8 @@ pub view Help() {
         </Topic>
         <Topic title="Keep it">
           "All that you play is recorded, with long silences cut to two seconds. The page's address "
-          "holds the whole piece, so bookmark it or send it to a friend."
+          "holds the whole piece, so bookmark it or send it to a friend. After a shuffle, Back "
+          "returns to the piece before."
         </Topic>
         <Topic title="Use the keyboard">
           "Its right half is the main hand, with H for one card in the middle octave. Its left half "

@@ -17,10 +17,7 @@ pub view Masthead() {
       <p>"No note returns until all twelve are played."</p>
     </hgroup>
     <div class="tools" role="group" aria-label="Deck">
-      <button
-        data-tip="Start a new piece with a new deck"
-        on.click={session.start_over(session.random_deck())}
-      >
+      <button data-tip="Start a new piece with a new deck" on.click={session.shuffle()}>
         <Icon name={icons.shuffle}/>
         <span>"Shuffle"</span>
       </button>
