@@ -163,3 +163,10 @@ test "however a piece that was played or arranged is replaced, Back returns to i
     expect on_show(tab) == later
   }
 }
+
+test "the offer to play a link's piece goes when that piece does" {
+  tab = open_tab("{berg}GAAAGQH0")
+  expect tab.is_visible("Play it")
+  tab.press("shift+s")
+  expect not tab.is_visible("Play it")
+}
