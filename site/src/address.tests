@@ -170,3 +170,14 @@ test "the offer to play a link's piece goes when that piece does" {
   tab.press("shift+s")
   expect not tab.is_visible("Play it")
 }
+
+test "however the piece is replaced, \"Play it\" is offered once, and only for a link's" {
+  exit = each(Exit.all)
+  tab = open_tab(berg)
+  tab.press("h")
+  tab.press("shift+s")
+  tab.visit("{schoenberg}GAAAGQH0")
+  expect tab.count(css("button", text: "Play it")) == 1
+  leave(tab, exit)
+  expect tab.count(css("button", text: "Play it")) == if exit == :link { 1 } else { 0 }
+}
