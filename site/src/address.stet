@@ -10,6 +10,9 @@ import ./session
 // What the page last wrote to the address or read from it, which there's no need to read again.
 var known = ""
 
+// The number of the last piece that came by a link and had music in it.
+var linked: Int? = none
+
 task read_address {
   restart on router.fragment()
 
@@ -18,15 +21,16 @@ task read_address {
   if link.read(text) is some(piece) {
     @known = text
     session.start(piece)
-    if not session.piece.chords.is_empty() { offer_to_play() }
+    if not session.piece.chords.is_empty() { @linked = session.piece_number }
   } else {
     toasts.show("That link is damaged, so it couldn't be opened.", kind: :warning)
   }
 }
 
 // A browser allows no sound until someone has clicked, so a piece can't play by itself.
-action offer_to_play() {
-  overlap if running
+task offer_to_play {
+  run while @linked == session.piece_number
+  restart on @linked
 
   if await toasts.show_with_button("This link holds a piece of music.", "Play it") {
     playback.listen()
