@@ -117,3 +117,26 @@ test "a thread runs from one note's head to the next one's" {
     expect tab.attribute(css(".thread"), "y{chord}") == tab.attribute(head, "cy")
   }
 }
+
+test "a tap that brings in the second hand deals once, though the keys move under the finger" {
+  tab = open_tab(berg)
+  tab.resize(390, 800)
+  for key in [";", "j", "shift+p"] { tab.press(key) }
+  key = tab.bounding_box("Main hand: 4 cards, octave 4")
+  tab.finger_down(css("html"), key.x + 20.0, key.y + 20.0)
+  tab.finger_move(css("html"), key.x + 22.0, key.y + 20.0)
+  expect tab.count(css(".pad")) == 2 and heard()[2..] == ["B4 C♯4 E♭4 F4"]
+}
+
+test "a mouse that's let go beside the page lifts its key, though that key's pad has gone" {
+  tab = open_tab(berg)
+  tab.resize(1800, 900)
+  for key in ["shift+p", ";", ";", ";"] { tab.press(key) }
+  tab.click("Play alone")
+  tab.hover("Second hand: 6 cards, octave 3")
+  tab.pointer_down()
+  expect tab.count(css(".pad")) == 1 and tab.count(css(".chord.held")) == 1
+  tab.point_at(css("html"), 20.0, 400.0)
+  tab.pointer_up()
+  expect tab.count(css(".chord.held")) == 0
+}
