@@ -140,3 +140,34 @@ test "a mouse that's let go beside the page lifts its key, though that key's pad
   tab.pointer_up()
   expect tab.count(css(".chord.held")) == 0
 }
+
+test "whatever a press does to the layout, it deals once and ends when it's let go" {
+  set_time_limit(120s)
+  (width, height) = each((390, 900), (1800, 900))
+  is_joining = each(true, false)
+  tab = open_tab(berg)
+  tab.set_frame_rate(2)
+  tab.resize(width, height)
+  places: List<Text> = if is_joining {
+    [".pad .keys", ".paper", ".deck ol"]
+  } else {
+    [".pad:first-child .keys", ".pad:last-child .keys", ".paper", ".deck.second-hand ol"]
+  }
+
+  for place in places {
+    // These links stop one card short of a pass's end, where Berg's reversal joins or leaves.
+    tab.visit(berg + if is_joining { "NgAAIgAABAAAfwAA" } else { "fwAANgAANgAANgAAIgAABAAAeQAA" })
+    box = tab.bounding_box(css(place))
+    (x, y) = (box.x + box.width * 0.7, box.y + box.height / 2.0)
+    before = heard().size
+    tab.point_at(css("html"), x, y)
+    tab.pointer_down()
+    expect tab.count(css(".pad")) == if is_joining { 2 } else { 1 }
+    tab.point_at(css("html"), x + 2.0, y + 2.0)
+    expect heard().size == before + 1 and tab.count(css(".chord.held")) == 1
+    tab.point_at(css("html"), 2.0, y)
+    tab.pointer_up()
+    expect tab.count(css(".chord.held")) == 0
+    wait(500ms)
+  }
+}
