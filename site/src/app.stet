@@ -21,13 +21,7 @@ claim never uses speaker.sound except [session.record, playback.play]
 with Speaker = WebAudio {}
 
 view Page() {
-  <main
-    class="piano dark"
-    on.keydown={keyboard.key_down(event)}
-    on.keyup={keyboard.key_up(event)}
-    on.pointerup={session.lift(:pointer(event.id))}
-    on.pointercancel={session.lift(:pointer(event.id))}
-  >
+  <main class="piano dark" on.keydown={keyboard.key_down(event)} on.keyup={keyboard.key_up(event)}>
     <Masthead/>
     <div class="table-top">
       <Dial round={playback.shown.game.round}/>

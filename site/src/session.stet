@@ -1,4 +1,5 @@
 // The piece that's being played, and the fingers that are playing it.
+import browser
 import widgets/toasts
 import ./address
 import ./audio/speaker
@@ -124,6 +125,12 @@ task move_playhead {
     _ = await Window.next_frame()
     @playhead = @piece.time + wait_so_far()
   }
+}
+
+// A pointer can be let go anywhere, and what it pressed may have gone by then.
+task lift_pointers {
+  window.on_pointerup(event => lift(:pointer(event.pointer_id)))
+  window.on_pointercancel(event => lift(:pointer(event.pointer_id)))
 }
 
 // A key that's let go in another window is never reported.

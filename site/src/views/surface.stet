@@ -8,6 +8,7 @@ import ../session
 const least_slide = 14.0
 
 pub view Surface(hand: Hand, counts: List<Count>, children: view(), ...div) {
+  // These are places in the window, since a press can move or resize the area itself.
   var pressed_at = Map<Int, (F64, F64)>()
 
   fn key_at(event: PointerEvent) -> Key {
@@ -17,7 +18,7 @@ pub view Surface(hand: Hand, counts: List<Count>, children: view(), ...div) {
   }
 
   fn press(event: PointerEvent) {
-    @pressed_at[event.id] = (event.x, event.y)
+    @pressed_at[event.id] = (event.client_x, event.client_y)
     session.press(:pointer(event.id), key_at(event))
   }
 
@@ -26,7 +27,7 @@ pub view Surface(hand: Hand, counts: List<Count>, children: view(), ...div) {
     if not event.touch { session.aim_at(key) }
     held = session.key_under(:pointer(event.id)) else return
     (x, y) = @pressed_at.get(event.id) else return
-    if held != key and (event.x - x).hypot(event.y - y) >= least_slide { press(event) }
+    if held != key and (event.client_x - x).hypot(event.client_y - y) >= least_slide { press(event) }
   }
 
   <div
