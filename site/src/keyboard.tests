@@ -85,3 +85,9 @@ test "a held key is damped when a link replaces the piece" {
   tab.key_up("h")
   expect Speaker.damp.calls.size == 1 and cards(tab).starts_with("B♭ F C")
 }
+
+test "with two hands, every key of both pads has a letter" {
+  tab = open_tab(berg)
+  tab.press("shift+p")
+  expect tab.count(css(".keys button")) == 50 and tab.count(css(".letter")) == 50
+}
