@@ -1,6 +1,8 @@
 // How a computer's keyboard maps onto the pads. Its right half is the main hand, and its left half
 // is the second hand, an octave lower. Keys go by their place, whatever the layout prints on them.
 import ./piece { Key, counts }
+import ./pitch { octaves_from_top }
+import ./round { Hand }
 
 const rows: List<Text> = ["1234567890", "QWERTYUIOP", "ASDFGHJKL;", "ZXCVBNM,./"]
 
@@ -44,4 +46,15 @@ test "each key has the place on the pads that it has on the keyboard" {
   expect keys.get("Slash") == Key { hand: :main, count: 6, octave: 3 }
   expect keys.get("KeyE") == Key { hand: :second, count: 3, octave: 4 }
   expect keys.get("KeyZ") == Key { hand: :second, count: 1, octave: 2 }
+}
+
+test "whatever a pointer can press, the keyboard can" {
+  has_second_hand = each(false, true)
+  typed = bindings(has_second_hand).map(binding => binding.key)
+  for hand in Hand.all {
+    if hand == :second and not has_second_hand { continue }
+    for count in counts {
+      for octave in octaves_from_top { expect typed.has(Key { hand, count, octave }) }
+    }
+  }
 }
