@@ -34,8 +34,9 @@ pub fn key_down(event: KeyEvent) {
     return
   }
 
-  if event.ctrl or event.meta or event.alt or event.shift { return }
-  binding = @bindings.first_where(binding => binding.code == event.code) else return
+  if event.ctrl or event.meta or event.alt { return }
+  binding =
+    @bindings.first_where(it => it.code == event.code and it.needs_shift == event.shift) else return
   event.prevent_default()
   if not event.repeat { session.press(:keyboard(event.code), binding.key) }
 }

@@ -91,3 +91,12 @@ test "with two hands, every key of both pads has a letter" {
   tab.press("shift+p")
   expect tab.count(css(".keys button")) == 50 and tab.count(css(".letter")) == 50
 }
+
+test "with two hands, Shift plays the octave that each one's half of the keyboard lacks" {
+  tab = open_tab(berg)
+  tab.press("shift+p")
+  expect tab.texts(css(".pad:first-child .letter"))[..5].join("") == "⇧6⇧7⇧8⇧9⇧0"
+  expect tab.texts(css(".pad:last-child .letter"))[20..].join("") == "⇧Z⇧X⇧C⇧V⇧B"
+  for key in ["shift+x", "z", "shift+6", "6", "shift+h"] { tab.press(key) }
+  expect heard() == ["G2 B♭2", "F2", "E♭6", "D6"]
+}

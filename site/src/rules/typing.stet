@@ -7,7 +7,7 @@ import ./round { Hand }
 const rows: List<Text> = ["1234567890", "QWERTYUIOP", "ASDFGHJKL;", "ZXCVBNM,./"]
 
 // `code` is the browser's name for the key, and `label` is what a US keyboard prints on it.
-pub data Binding { code: Text, label: Text, key: Key }
+pub data Binding { code: Text, needs_shift: Bool = false, label: Text, key: Key }
 
 // With no second hand, the whole keyboard plays the main one.
 pub fn bindings(has_second_hand: Bool) -> List<Binding> {
@@ -26,7 +26,18 @@ pub fn bindings(has_second_hand: Bool) -> List<Binding> {
     }
   }
 
-  found
+  if has_second_hand { found + found.filter_map(with_shift) } else { found }
+}
+
+// Four rows leave each of two hands an octave short, so Shift borrows that row from the other hand.
+fn with_shift(plain: Binding) -> Binding? {
+  hand: Hand = match plain.key.octave {
+    2 => :main
+    6 => :second
+    else => return none
+  }
+
+  Binding { ..plain, needs_shift: true, label: "⇧{plain.label}", key: Key { ..plain.key, hand } }
 }
 
 fn code_of(label: Str) -> Text {
@@ -40,7 +51,8 @@ fn code_of(label: Str) -> Text {
 }
 
 test "each key has the place on the pads that it has on the keyboard" {
-  keys = Map.of(bindings(true), binding => (binding.code, binding.key))
+  plain = bindings(true).filter(binding => not binding.needs_shift)
+  keys = Map.of(plain, binding => (binding.code, binding.key))
   expect keys.size == 40
   expect keys.get("Digit6") == Key { hand: :main, count: 1, octave: 6 }
   expect keys.get("Slash") == Key { hand: :main, count: 6, octave: 3 }

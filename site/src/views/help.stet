@@ -41,7 +41,8 @@ pub view Help() {
         </Topic>
         <Topic title="Use the keyboard">
           "Its right half is the main hand, with H for one card in the middle octave. Its left half "
-          "plays an octave lower, and is the second hand when there is one."
+          "plays an octave lower, and is the second hand when there is one. Each hand then "
+          "needs Shift for one octave, marked ⇧."
         </Topic>
         <shortcuts.Sheet commands={keyboard.commands}/>
       </div>

@@ -93,5 +93,6 @@ button.down .letter { color: var(--ivory); }
 
 @container (width < 250px) {
   small span { display: none; }
-  .fan { scale: 0.75; }
+  .fan { margin-top: 4px; scale: 0.75; }
+  .letter { inset: 1px auto auto 3px; }
 }
