@@ -91,3 +91,13 @@ test "a deck that was arranged has an Undo, even before it's played" {
   tab.click("Undo")
   expect cards(tab) == berg_cards
 }
+
+test "a note that's still held is saved with the length that it has had" {
+  tab = open_tab(berg)
+  tab.key_down("h")
+  test_tabs.wait(1s)
+  tab.click("Save as MIDI")
+
+  // A second takes two bytes, and 7 × 128 is the last multiple before 1,000.
+  expect tab.downloads()[0].body[22..27] == [0, 0x90, 67, 80, 0x87]
+}
