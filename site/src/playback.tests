@@ -135,3 +135,26 @@ test "a friend with the link hears just what was played, through every kind of m
   wait(2s)
   expect heard() == played + played
 }
+
+test "every way of taking the piece gives a chord that's still held its length" {
+  button = each("Listen", "Copy link", "Save as MIDI")
+  tab = open_tab(berg)
+  tab.set_frame_rate(2)
+  tab.key_down("z")
+  wait(1s)
+  tab.key_down("k")
+  wait(2s)
+  tab.click(button)
+  if tab.downloads().first() is some(file) {
+    // The first note ends 2,000 milliseconds after the chord's last begins.
+    expect file.body[39..43] == [0x8f, 0x50, 0x80, 43]
+  } else {
+    if tab.copied() is some(copied) {
+      tab.visit("/")
+      tab.visit("/#{copied.cut('#').1 else ""}")
+      tab.click("Play it")
+    }
+
+    expect tab.is_visible("0:00 of 0:03")
+  }
+}
