@@ -68,6 +68,8 @@ pub fn step_to(next: Piece) {
 pub action copy_link() {
   skip if running
 
+  // A chord that's still held has no length yet.
+  session.lift_all()
   write()
   if await Clipboard.write(window.location.href) {
     toasts.show("Copied a link to this deck and all that you've played.", kind: :success)

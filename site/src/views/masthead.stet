@@ -55,6 +55,8 @@ pub view Masthead() {
 }
 
 fn save_midi() {
+  // A chord that's still held has no length yet.
+  session.lift_all()
   Files.download(Files.from_bytes("twelve-card-piano.mid", "audio/midi", midi.write(session.piece)))
 }
 
