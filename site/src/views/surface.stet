@@ -27,7 +27,9 @@ pub view Surface(hand: Hand, counts: List<Count>, children: view(), ...div) {
     if not event.touch { session.aim_at(key) }
     held = session.key_under(:pointer(event.id)) else return
     (x, y) = @pressed_at.get(event.id) else return
-    if held != key and (event.client_x - x).hypot(event.client_y - y) >= least_slide { press(event) }
+    if held != key and (event.client_x - x).hypot(event.client_y - y) >= least_slide {
+      press(event)
+    }
   }
 
   <div
