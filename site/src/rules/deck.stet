@@ -1,4 +1,6 @@
 // A deck is the twelve notes in some order. Musicians call it a tone row.
+must not panic
+
 import random
 import ./form { Form, Shift }
 import ./note { Note }

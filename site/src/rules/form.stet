@@ -1,5 +1,7 @@
 // The 48 ways to transform a deck. Musicians call them the forms of a row.
 
+must not panic
+
 pub table Kind | is_flipped: Bool | is_reversed: Bool | title: Str {
   shifted      | false            | false             | "Shifted"
   flipped      | true             | false             | "Flipped"

@@ -1,4 +1,6 @@
 // One round after another, and the choices that lead from each to the next.
+must not panic
+
 import ./deck { Deck }
 import ./form { Form, Kind }
 import ./note { Note }

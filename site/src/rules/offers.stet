@@ -1,4 +1,6 @@
 // The decks that are offered for the next pass, which begin with the notes just heard.
+must not panic
+
 import ./deck { Deck }
 import ./form { Form, Kind, Shift }
 import ./note { Note }

@@ -1,5 +1,7 @@
 // The decks that a second hand may play beside the main one. Musicians call two such decks
 // combinatorial.
+must not panic
+
 import ./deck { Deck }
 import ./form { Form, Kind, Shift }
 

@@ -1,4 +1,6 @@
 // One hand's way through one deck.
+must not panic
+
 import ./deck { Deck }
 import ./form { Form }
 import ./note { Note }

@@ -1,4 +1,6 @@
 // Where a handful's notes are placed on the piano.
+must not panic
+
 import ./note { Note }
 
 // Middle C is at the bottom of octave 4.

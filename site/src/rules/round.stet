@@ -2,6 +2,8 @@
 //
 // Two hands keep in step by halves. Neither goes past its sixth card until the other has reached
 // its own, so together they sound all twelve notes before any returns.
+must not panic
+
 import ./deck
 import ./note { Note }
 import ./partners { half }
