@@ -104,6 +104,23 @@ pub fn Piece.apply(edit self, step: Step) {
       and @chords[i].start == before.start
   }
 
+  // A chord ends only when its own key is lifted or pressed again.
+  claim every i, before in old @chords {
+    @chords[i].end == match step.move {
+      :press(key) | :lift(key) if (old @held).get(key) == i => some(@time)
+      else => before.end
+    }
+  }
+
+  claim if step.move is :press(key) {
+    @held.get(key) == old @chords.size and @chords[old @chords.size].end is none
+  }
+
+  claim every key, i in old @held {
+    if step.move != :press(key) and step.move != :lift(key) { @held.get(key) == i }
+  }
+
+  claim @time == old @time + step.wait
   claim @steps == old @steps + [step] and @game.original == old @game.original
 
   @steps.push(step)
