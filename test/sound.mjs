@@ -103,3 +103,21 @@ test("one note is loud enough on both sides, and all the keys at once don't clip
   })
   assert.ok(peak(one) < peak(all) && peak(all) < 1, `all the keys peak at ${peak(all)}`)
 })
+
+test("a chord is rolled in its deck's order, too quickly to be heard as separate notes", async () => {
+  const sides = await record(site, berg, 1, tab => tab.keyDown(key(3, 6)))
+  const milliseconds = Array.from({ length: 100 }, (_, i) => i)
+  const onsets = ["G6", "B♭6", "D6"].map(name =>
+    milliseconds.find(at => strength(sides, hertz(name), at / 1000, (at + 10) / 1000) > 0.02))
+  for (const gap of [onsets[1] - onsets[0], onsets[2] - onsets[1]]) {
+    assert.ok(4 <= gap && gap <= 12, `the notes begin at ${onsets} ms`)
+  }
+})
+
+test("the room echoes a note, and more quietly than the note itself", async () => {
+  // The note is one wave at two levels, so whatever differs between the sides is the echo.
+  const [left, right] = await record(site, berg, 1, tab => tab.keyDown(key(1, 4)))
+  const product = (a, b) => a.reduce((sum, sample, i) => sum + sample * b[i], 0)
+  const unlike = 1 - product(left, right) ** 2 / (product(left, left) * product(right, right))
+  assert.ok(0.05 < unlike && unlike < 0.5, `${unlike} of one side isn't in the other`)
+})
