@@ -149,3 +149,29 @@ test "random use never breaks the page" {
   tab.set_frame_rate(5)
   tab.run_random_steps(60)
 }
+
+fn fit(tab: BrowserTab, texts: Str, places: Str) -> Bool {
+  boxes = tab.bounding_boxes(css(places))
+  tab.bounding_boxes(css(texts)).all(text => boxes.any(box => is_inside(text, box)))
+}
+
+test "the writing fits in the dialogs, on the dial and on each of the roll's notes" {
+  set_time_limit(120s)
+  (width, height) = each((320, 640), (740, 360), (1366, 650))
+  tab = open_tab("/#ba2376845019")
+  tab.set_reduced_motion(true)
+  tab.set_frame_rate(5)
+  tab.resize(width, height)
+  for key in ["p", ";"] { tab.press(key) }
+  expect fit(tab, ".chord text", ".chord .head")
+  if width >= 700 { expect fit(tab, ".pip text", ".pip circle") }
+
+  tab.press("?")
+  expect not tab.overflows_horizontally(css("dialog, dialog div"))
+  tab.click("Close")
+  tab.click("Arrange")
+  expect not tab.overflows_horizontally(css("dialog, dialog div"))
+  expect fit(tab, ".order b", ".order .note-card")
+    and fit(tab, ".famous button > *", ".famous button")
+  tab.click("Start with this deck")
+}
