@@ -101,3 +101,16 @@ test "a note that's still held is saved with the length that it has had" {
   // A second takes two bytes, and 7 × 128 is the last multiple before 1,000.
   expect tab.downloads()[0].body[22..27] == [0, 0x90, 67, 80, 0x87]
 }
+
+test "each shuffle gives another deck, and one that wasn't played leaves nothing to go back to" {
+  tab = open_tab(berg)
+  var decks = Set<Text>()
+  for _ in 0..4 {
+    tab.click("Shuffle")
+    decks.add(cards(tab))
+  }
+
+  expect decks.size == 4 and tab.count(css("button", text: "Undo")) == 1
+  tab.back()
+  expect cards(tab) == berg_cards
+}
