@@ -11,12 +11,22 @@ Without `--scripts`, nothing listens to the page's real sound.
 
 It's written in Stet, whose pages are experimental. It has only been tried in Chromium.
 
+## Questions for the owner
+
+1. **Should a deck that's picked early still begin with the last notes heard?** It stays picked, so it begins with notes from the moment of the pick, and seldom with those that end the pass. The alternative is to keep only its kind, and let its notes follow the tile until the pass ends.
+2. **What should a partner's tile show when it's too late to join this pass?** It shows the partner of the main deck that's laid out now. If another deck is picked for the next pass, the tile may share notes with that one, and the second hand gets other notes of the same kind, which share none. The alternative is to show the next deck's partner, which may share notes with the cards on show.
+3. **May an offer be the deck that's already in play?** It is, if that fits best, as it nearly always does after a pass that a reversed partner ends. The alternative is the best deck that's different.
+4. **Should a piece outlast its tab?** It's kept only in the address and the tab's history. The alternative is a list of pieces in the browser's storage.
+5. **Do a chord's names have to be readable on a phone's roll?** Its notes overlap there. Setting them further apart would run them into the next chord.
+
+Changing 1 or 3 would change the music in links that have been sent.
+
 ## Playing
 
-- **Deal** by tapping the keys. Higher is a higher octave, and further right is a bigger handful: 1, 2, 3, 4 or 6 cards. Hold a key to let it ring, or slide for a run. The paper roll and the cards deal single cards, and the computer's keyboard works too. **Show me** plays a short study on your deck.
+- **Deal** by tapping the keys. Higher is a higher octave, and further right is a bigger handful: 1, 2, 3, 4 or 6 cards. Hold a key to let it ring, or slide for a run. The paper roll and the cards deal single cards, and the computer's keyboard works too, with Shift for one octave of each hand when there are two. **Show me** plays a short study on your deck.
 - **Change decks** near the end of a pass, when four are offered: the original shifted, flipped, reversed, and both flipped and reversed.
 - **Add a second hand** by picking a partner deck.
-- **Shuffle** for a new deck, or **Arrange** one by hand or from a composer's row. Either starts a new piece, with an Undo.
+- **Shuffle** for a new deck, or **Arrange** one by hand or from a composer's row. Either starts a new piece. If the old one was played or arranged, or came by a link, there's an Undo, and the browser's Back returns to it later.
 - **Listen** to what you've played, or save it as MIDI. The page's address holds the whole piece, so a reload keeps it and a link shares it.
 
 ## Choices that the brief left open
@@ -26,9 +36,11 @@ It's written in Stet, whose pages are experimental. It has only been tried in Ch
 - A handful never runs on into the next pass, so the last may be short. With two hands, it doesn't run on past the sixth card either.
 - Two hands finish each half of their decks together, which keeps the twelve-note rule true of all that's heard. The keys of a hand that gets there first play the other's cards until they're level.
 - A partner joins at once in the first half of a pass, and otherwise at the next pass. Once it has played a card, it finishes its deck. When the main deck changes, the partner changes to match. A tile shows the partner for the main deck that's laid out now.
-- A chord stays inside the chosen octave, unless **Spread chords** stacks it upward from there.
+- A chord stays inside the chosen octave, unless **Spread chords** stacks it upward from there. A note that would be off the top of the piano goes back to that octave.
 - A link names only the kind of deck that was picked, so which deck wins a tie must never change.
-- The recording cuts a silence to two seconds, and a wait with a key held to eight.
+- The recording cuts a silence to two seconds, and a wait with a key held to eight. Listening, saving and copying a link let go of any held keys.
+- The address changes at most every 0.4 seconds while someone plays, since browsers limit that. So leaving at once can lose that much.
+- As with any page, going Back and then starting a new piece drops the ones that Forward led to. A damaged link is replaced by the address of the piece on show.
 
 ## What's proved
 
@@ -43,20 +55,21 @@ These hold for every deck and every sequence of moves. The claims are in site/sr
 - The deck that's picked is the one that's laid out next. With no pick, the same deck comes round again.
 - A partner is offered only if its first six notes share none with the main deck's first six. Every kind that has such a deck is offered once, and there's always at least one.
 - The second hand gets the very deck that's offered for the kind that was picked. It joins, changes or leaves at once if it hasn't played and the main hand isn't past its sixth card, and otherwise at the next pass. That kind is still on offer whichever deck the main hand goes on to.
-- Each press records one chord, of just the notes that it dealt, in the octave that was pressed or spread upward from there. Its pitches and its start never change afterward.
+- Each press records one chord, of just the notes that it dealt, in the octave that was pressed or spread upward from there. Its pitches and its start never change afterward, and it ends just when its own key is lifted or pressed again.
+- Shuffling, dealing, voicing a chord and finding offers and partners never panic.
 - A press that the page records sends the speaker the piece's newest chord, once. Nothing but a recorded or replayed press strikes a note. These claims are in session, audio/speaker and app, and rest on Stet's experimental model of a page.
 
 The proofs begin at a move, such as a press of one key, and end at the lists that the views are given and the pitches that the speaker is sent. What's before and after those is only tested.
 
 ## What's only tested
 
-- That a pointer, a finger or the keyboard makes the move that it should, and that the cards, tiles, dial and roll show what the rules give them. So are timing, playback, Undo and keeping the piece in the address.
-- The sound. test/sound.mjs plays the built page in Chromium and renders its audio into memory. It finds the dealt pitches there and no others, for all 60 pitches and each size of handful, and checks the damping and the level. It can't tell a note from an overtone of a lower one, and it doesn't check the echo. Nobody has judged the tone by ear.
-- That no text runs out of its place, at eight window sizes from 320 pixels wide, in the test machine's fonts. That leaves out the dialogs, and the writing on the dial and the roll's notes.
+- That a pointer, a finger or the keyboard makes the move that it should, and that the cards, tiles, dial and roll show what the rules give them. So are timing, playback, Undo, Back and keeping the piece in the address.
+- The sound. test/sound.mjs plays the built page in Chromium and renders its audio into memory. It finds the dealt pitches there and no others, for all 60 pitches and each size of handful, and checks the damping, the level, the echo and the order in which a chord is rolled. It can't tell a note from an overtone of a lower one. Nobody has judged the tone by ear.
+- That no text runs out of its place, at eight window sizes from 320 pixels wide, in the test machine's fonts. The dialogs, the dial and the roll's notes are tried at three, and nothing checks whether one note covers another.
 - That a link reads back as the same piece, and that an old link keeps its meaning.
 - That a MIDI file holds every note, at the time and for the length that it was played.
 
-It isn't proved that the page never panics. Sums of times, and a few indexes and conversions, are checked as it runs.
+It isn't proved that the rest of the page never panics. Sums of times, and a few indexes and conversions in the views, links and MIDI files, are checked as it runs.
 
 ## The code
 
