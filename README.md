@@ -11,16 +11,6 @@ Without `--scripts`, nothing listens to the page's real sound.
 
 It's written in Stet, whose pages are experimental. It has only been tried in Chromium.
 
-## Questions for the owner
-
-1. **Should a deck that's picked early still begin with the last notes heard?** It stays picked, so it begins with notes from the moment of the pick, and seldom with those that end the pass. The alternative is to keep only its kind, and let its notes follow the tile until the pass ends.
-2. **What should a partner's tile show when it's too late to join this pass?** It shows the partner of the main deck that's laid out now. If another deck is picked for the next pass, the tile may share notes with that one, and the second hand gets other notes of the same kind, which share none. The alternative is to show the next deck's partner, which may share notes with the cards on show.
-3. **May an offer be the deck that's already in play?** It is, if that fits best, as it nearly always does after a pass that a reversed partner ends. The alternative is the best deck that's different.
-4. **Should a piece outlast its tab?** It's kept only in the address and the tab's history. The alternative is a list of pieces in the browser's storage.
-5. **Do a chord's names have to be readable on a phone's roll?** Its notes overlap there. Setting them further apart would run them into the next chord.
-
-Changing 1 or 3 would change the music in links that have been sent.
-
 ## Playing
 
 - **Deal** by tapping the keys. Higher is a higher octave, and further right is a bigger handful: 1, 2, 3, 4 or 6 cards. Hold a key to let it ring, or slide for a run. The paper roll and the cards deal single cards, and the computer's keyboard works too, with Shift for one octave of each hand when there are two. **Show me** plays a short study on your deck.
@@ -31,13 +21,19 @@ Changing 1 or 3 would change the music in links that have been sent.
 
 ## Choices that the brief left open
 
-- Offers open at the main hand's ninth card, and close at the next pass's first. They're renewed at each tap, so they always begin with notes that were really just heard, from either hand. A deck that's picked early stays picked. If none is, the same deck comes round again.
+- Offers open at the main hand's ninth card, and close at the next pass's first. They're renewed at each tap, so they always begin with notes that were really just heard, from either hand.
+- A pick chooses a kind of deck. Its tile stays marked as its notes are renewed, and the next deck is the one that it shows after the pass's last card, from either hand. A pick is good for one change of deck. With none, no tile is marked and the same deck comes round again.
+- A link from before picks followed their tiles keeps its music. A pick in it is pinned to the deck that its tile showed then, until it's replaced or taken back, and the tile is marked only while it shows that deck.
 - "Begin with the notes just heard" means that a deck's first one, two or three notes are the last one, two or three heard, in any order. The new pass still plays all twelve. An offer can be the original, or the deck that's in play, if that fits best.
 - A handful never runs on into the next pass, so the last may be short. With two hands, it doesn't run on past the sixth card either.
 - Two hands finish each half of their decks together, which keeps the twelve-note rule true of all that's heard. The keys of a hand that gets there first play the other's cards until they're level.
-- A partner joins at once in the first half of a pass, and otherwise at the next pass. Once it has played a card, it finishes its deck. When the main deck changes, the partner changes to match. A tile shows the partner for the main deck that's laid out now.
+- A partner joins at once in the first half of a pass, and otherwise at the next pass. Once it has played a card, it finishes its deck. When the main deck changes, the partner changes to match.
+- A partner's tile shows the partner of the main deck that's laid out now. If a deck is picked while a partner is waiting to join, or to take another's place, the page says that its notes will change to fit.
+- A partner's tile is named from the main deck, and says so. Its row of cards is named from the original, as the main hand's is.
 - A chord stays inside the chosen octave, unless **Spread chords** stacks it upward from there. A note that would be off the top of the piano goes back to that octave.
 - A link names only the kind of deck that was picked, so which deck wins a tie must never change.
+- A piece is kept in the address and the tab's history, and isn't stored anywhere else.
+- A chord's names may overlap on a phone's roll.
 - The recording cuts a silence to two seconds, and a wait with a key held to eight. Listening, saving and copying a link let go of any held keys.
 - The address changes at most every 0.4 seconds while someone plays, since browsers limit that. So leaving at once can lose that much.
 - As with any page, going Back and then starting a new piece drops the ones that Forward led to. A damaged link is replaced by the address of the piece on show.
