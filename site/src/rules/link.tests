@@ -1,3 +1,4 @@
+import sha256
 import ./helpers { berg }
 
 const berg_digits = "7a269048b135"
@@ -62,6 +63,31 @@ test "a link goes on picking the same decks" {
     "Flipped and reversed, up 5 | Shifted, up 6",
     "Shifted, up 4 | Reversed, up 4",
   ]
+}
+
+// Three steps in four are presses. The rest are any of the other moves that the first links had, so
+// picks come at every point of a pass. The generator is spelled out so that it can never change.
+fn old_steps(seed: Int) -> Text {
+  var bytes = List<u8>(), drawn = seed
+  for _ in 0..300 {
+    drawn = drawn * 48_271 % 2_147_483_647
+    bytes.push(u8(if drawn % 4 > 0 { drawn / 4 % 60 * 2 } else { 120 + drawn / 4 % 12 }))
+    bytes.put_be16(100)
+  }
+
+  codec.base64_url(bytes)
+}
+
+// The digest came from the program as it was before picks followed their tiles.
+test "sixty long links play the pitches that they did when they were made" {
+  var pitches = List<u8>()
+  for seed in 1..=60 {
+    digits = [berg_digits, "a50b96137824", "ba2376845019"][seed % 3]
+    piece = read(digits + old_steps(seed)) else panic("the link is whole")
+    for chord in piece.chords { pitches += chord.pitches.map(sounded => u8(sounded)) }
+  }
+
+  expect (pitches.size, codec.hex(sha256.sha256(pitches)[..8])) == (39_068, "a361247b03c61197")
 }
 
 test "a link that was cut short keeps its whole steps" {
