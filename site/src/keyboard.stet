@@ -56,10 +56,11 @@ fn run(shortcut: Shortcut) {
 
 fn step_through_offers(direction: Int) {
   game = session.piece.game
-  forms = game.offers().map(offer => offer.form)
-  if forms.is_empty() or playback.is_playing { return }
-  from = forms.find(game.next) else if direction > 0 { -1 } else { forms.size }
-  session.choose(forms[(from + direction).floor_mod(forms.size)].kind)
+  kinds = game.offers().map(offer => offer.form.kind)
+  if kinds.is_empty() or playback.is_playing { return }
+  marked = kinds.find_where(kind => game.marked() == kind)
+  from = marked else if direction > 0 { -1 } else { kinds.size }
+  session.choose(kinds[(from + direction).floor_mod(kinds.size)])
 }
 
 // After the last partner comes playing alone.

@@ -12,14 +12,18 @@ import ./round { Count, Hand, Handful, Round }
 // Decks are offered once the main hand has dealt this many cards.
 pub const offers_open_at = 9
 
+// A player picks a tile, and gets whichever deck that shows when the pass ends. Old links pinned
+// the deck that it showed at the time.
+pub type Pick = tile(Kind) | pinned(Form)
+
 // The next round is laid out as soon as one is complete, so there's always a card to deal.
-// `next` is the main hand's deck for the round after this one. `partner` is how the second hand's
+// `pick` lasts until the first card of the round that it's for. `partner` is how the second hand's
 // deck should stand to the main one, if there's to be a second hand.
 pub type Game {
   pub readonly original: Deck,
   pub readonly finished: List<Round> = [],
   pub readonly round: Round,
-  pub readonly next: Form = Form {},
+  pub readonly pick: Pick? = none,
   pub readonly partner: Kind? = none,
 }
   claim not @round.is_complete() and is_from(@round, @original)
@@ -30,8 +34,10 @@ pub type Game {
       and if round.second is some(second) { is_whole(second, @original) }
   }
   claim repeats_none_in_twelve(@heard()) and (@heard().size - @round.heard.size) % 12 == 0
-  // Until decks are offered none can be picked, so the same one is due to come round again.
-  claim if @round.main.dealt() < 9 { @next == @round.main.form }
+  // There's a pick only while decks are offered, so each is good for one change of deck.
+  claim if @round.main.dealt() < 9 and not @is_between_rounds() { @pick is none }
+  // A round begins with the deck that was picked, or else with the one before.
+  claim if @is_between_rounds() { @round.main.form == form_after(@latest(), @pick, @original) }
   // The partner that's picked always has a tile, whichever deck the main hand has gone on to.
   claim if @partner is some(relation) { partners.exists(relation, @round.main.form, @original) }
   // Until it's too late to change it, as it never is when a round begins, the second hand has the
@@ -88,23 +94,36 @@ pub fn Game.deal(edit self, asked: Hand, count: Count) -> Handful {
   }
 
   claim @heard() == old @heard() + result.notes
-  claim @next == old @next
+  claim @pick == if old @is_between_rounds() { none } else { old @pick }
+  claim if @pick is not some(:tile(_)) { @next() == old @next() }
   claim @partner == old @partner
   claim if @finished.size > old @finished.size {
-    @round.main.form == old @next and @round.can_seat()
+    @is_between_rounds() and @round.main.form == @next() and @round.can_seat()
   }
 
   // Neither hand's deck changes in the middle of a round.
   claim @latest().main.deck == old @round.main.deck
     and @latest().second?.deck == old @round.second?.deck
 
+  if @is_between_rounds() { @pick = none }
   handful = @round.deal(asked, count)
   if @round.is_complete() {
-    proof partner_follows(@partner, @round.main.form, @next, @original)
-    @finished.push(replace(edit @round, lay_out(@next, @partner, @original)))
+    next = form_after(@round, @pick, @original)
+    proof partner_follows(@partner, @round.main.form, next, @original)
+    @finished.push(replace(edit @round, lay_out(next, @partner, @original)))
   }
 
   handful
+}
+
+fn form_after(round: Round, pick: Pick?, original: Deck) -> Form {
+  proved require pick is none or not round.heard.is_empty()
+
+  match pick {
+    none => round.main.form
+    some(:tile(kind)) => offers.best_of_kind(kind, round.heard, original).form
+    some(:pinned(form)) => form
+  }
 }
 
 fn lay_out(main: Form, partner: Kind?, original: Deck) -> Round {
@@ -162,25 +181,87 @@ pub fn Game.offers(self) -> List<Offer> {
   offers.after(latest.heard, @original)
 }
 
-// Takes the offer of this kind for the next pass, or with none, keeps the same deck.
+// The main hand's deck for the round after the latest, as things stand.
+pub fn Game.next(self) -> Form {
+  claim if @pick is none { result == @latest().main.form }
+  claim if @pick is some(:pinned(form)) { result == form }
+  claim every offer in @offers() {
+    if @pick == Pick.tile(offer.form.kind) { result == offer.form }
+  }
+
+  form_after(@latest(), @pick, @original)
+}
+
+// The tile that shows the deck that's picked. A pinned deck may be on none.
+pub fn Game.marked(self) -> Kind? {
+  claim if @pick is none { result is none }
+  claim if @pick is some(:tile(kind)) { result == kind }
+  claim every offer in @offers() {
+    (result == offer.form.kind) == (@pick is not none and offer.form == @next())
+  }
+
+  match try @pick {
+    :tile(kind) => kind
+    :pinned(form) => if @offers().any(offer => offer.form == form) { form.kind } else { none }
+  }
+}
+
+// Picks the tile of this kind for the next pass, or with none, keeps the same deck.
 pub fn Game.choose(edit self, kind: Kind?) {
   claim every hand: Hand { @played(hand) == old @played(hand) }
   claim every offer in old @offers() {
-    if kind == offer.form.kind { @next == offer.form }
+    if kind == offer.form.kind {
+      @pick == Pick.tile(offer.form.kind) and @next() == offer.form
+    }
   }
 
-  claim if kind is none or (old @offers()).is_empty() { @next == old @latest().main.form }
-  claim if old @is_between_rounds() { @round.main.form == @next } else { @round == old @round }
+  claim if kind is none or (old @offers()).is_empty() {
+    @pick is none and @next() == old @latest().main.form
+  }
+
+  claim if old @is_between_rounds() { @round.main.form == @next() } else { @round == old @round }
   claim @heard() == old @heard() and @partner == old @partner
 
-  offered = @offers().map(offer => offer.form)
-  next = offered.first_where(form => kind == form.kind) else @latest().main.form
+  pick = if @offers().is_empty() { none } else { kind.map(picked => Pick.tile(picked)) }
   if @is_between_rounds() {
+    next = form_after(@latest(), pick, @original)
     proof partner_follows(@partner, @round.main.form, next, @original)
     @round = lay_out(next, @partner, @original)
   }
 
-  @next = next
+  @pick = pick
+}
+
+// Picks the very deck that this tile shows now, whatever is dealt afterward.
+pub fn Game.pin(edit self, kind: Kind) {
+  claim every hand: Hand { @played(hand) == old @played(hand) }
+  claim every offer in old @offers() {
+    if kind == offer.form.kind { @pick == Pick.pinned(offer.form) }
+  }
+
+  claim if (old @offers()).is_empty() { @pick is none }
+  claim if old @is_between_rounds() { @round.main.form == @next() } else { @round == old @round }
+  claim @heard() == old @heard() and @partner == old @partner
+
+  @choose(kind)
+  if @pick is not none { @pick = Pick.pinned(@next()) }
+}
+
+// The rule as a listener would put it. However early its tile was picked, a deck begins with the
+// last one, two or three notes of the pass before.
+pub proof fn picked_deck_joins(game: Game) {
+  require game.is_between_rounds() and game.pick is some(:tile(_))
+  claim any count in 1..=3 {
+    offers.begins_with_last(game.round.main.deck, game.heard(), count)
+  }
+
+  if game.pick is some(:tile(kind)) {
+    spec last = game.latest().heard
+    spec link = offers.best_of_kind(kind, last, game.original).link
+    prove game.finished == game.finished[..game.finished.size - 1] + [game.latest()]
+    prove game.heard()[game.heard().size - link..] == last[last.size - link..]
+    prove offers.begins_with_last(game.round.main.deck, game.heard(), link)
+  }
 }
 
 // The partners on offer, which the page shows as tiles.
@@ -195,7 +276,8 @@ pub fn Game.partners(self) -> List<Partner> {
 // Asks for a second hand, or for none. If it's too late for this round, that waits for the next.
 pub fn Game.invite(edit self, partner: Kind?) {
   claim every hand: Hand { @played(hand) == old @played(hand) }
-  claim @next == old @next and @round.main == old @round.main and @heard() == old @heard()
+  claim @pick == old @pick and @next() == old @next()
+  claim @round.main == old @round.main and @heard() == old @heard()
   claim if partner is none or partner == Kind.reversed { @partner == partner }
 
   // Picking a tile gives the second hand the very deck that it shows, unless it's too late.

@@ -26,12 +26,15 @@ fn all_moves() -> List<Move> {
     }
   }
 
-  for kind in [none] + Kind.all.map(kind => some(kind)) {
-    found.push(:choose(kind))
+  found.push(:choose(none))
+  found.push(:invite(none))
+  for kind in Kind.all {
+    found.push(:pin(kind))
     found.push(:invite(kind))
   }
 
   for voicing in Voicing.all { found.push(:voice(voicing)) }
+  for kind in Kind.all { found.push(:choose(kind)) }
 
   found
 }

@@ -36,9 +36,11 @@ test "every move keeps the number that it has in links" {
     expect moves[number] == if number % 2 == 0 { Move.press(key) } else { Move.lift(key) }
   }
 
-  kinds: List<Kind?> = [none, :shifted, :flipped, :reversed, :both]
-  expect moves[120..130] == kinds.flat_map(kind => [Move.choose(kind), Move.invite(kind)])
+  kinds: List<Kind> = [:shifted, :flipped, :reversed, :both]
+  expect moves[120..122] == [Move.choose(none), Move.invite(none)]
+  expect moves[122..130] == kinds.flat_map(kind => [Move.pin(kind), Move.invite(kind)])
   expect moves[130..132] == [Move.voice(:close), Move.voice(:spread)]
+  expect moves[132..136] == kinds.map(kind => Move.choose(kind))
 }
 
 // A link names only the kind of deck that was picked. So where several decks would do, changing

@@ -40,7 +40,7 @@ pub fn after(heard: [Note], original: Deck) -> List<Offer> {
   Kind.all.map(kind => best_of_kind(kind, heard, original))
 }
 
-fn best_of_kind(kind: Kind, heard: [Note], original: Deck) -> Offer {
+pub fn best_of_kind(kind: Kind, heard: [Note], original: Deck) -> Offer {
   proved require not heard.is_empty()
   claim result.form.kind == kind and result.deck == original.transformed(result.form)
   claim begins_with_last(result.deck, heard, result.link)

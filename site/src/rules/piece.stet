@@ -2,7 +2,7 @@
 // the steps again gives the same music.
 import ./deck { Deck }
 import ./form { Form, Kind }
-import ./game { Game }
+import ./game { Game, Pick }
 import ./note { Note }
 import ./pitch { Octave, Pitch, Voicing }
 import ./round { Count, Hand, Handful }
@@ -12,7 +12,8 @@ pub data Key { hand: Hand, count: Count, octave: Octave }
 
 pub const counts: List<Count> = [1, 2, 3, 4, 6]
 
-pub type Move = press(Key) | lift(Key) | choose(Kind?) | invite(Kind?) | voice(Voicing)
+// The page never makes a `pin`. That's what a pick meant in old links.
+pub type Move = press(Key) | lift(Key) | choose(Kind?) | pin(Kind) | invite(Kind?) | voice(Voicing)
 
 // Times are in milliseconds. A note has died away by the end of the longest wait.
 pub const longest_wait = 8000
@@ -79,7 +80,15 @@ pub fn Piece.apply(edit self, step: Step) {
 
   claim if step.move is :choose(kind) {
     every offer in (old @game).offers() {
-      if kind == offer.form.kind { @game.next == offer.form }
+      if kind == offer.form.kind {
+        @game.pick == Pick.tile(offer.form.kind) and @game.next() == offer.form
+      }
+    }
+  }
+
+  claim if step.move is :pin(kind) {
+    every offer in (old @game).offers() {
+      if kind == offer.form.kind { @game.pick == Pick.pinned(offer.form) }
     }
   }
 
@@ -91,10 +100,17 @@ pub fn Piece.apply(edit self, step: Step) {
 
   claim @voicing == if step.move is :voice(voicing) { voicing } else { old @voicing }
 
-  // A pick stays until it's replaced or taken back.
-  claim if step.move is not :choose(_) { @game.next == old @game.next }
+  // A pick stays until it's replaced or taken back, or for a deck, until its pass begins.
+  claim if step.move is not :choose(_) and step.move is not :pin(_) {
+    is_used_up = step.move is :press(_) and (old @game).is_between_rounds()
+    @game.pick == if is_used_up { none } else { old @game.pick }
+  }
+
   claim if step.move is not :invite(_) { @game.partner == old @game.partner }
-  claim if step.move is :choose(none) { @game.next == (old @game).latest().main.form }
+  claim if step.move is :choose(none) {
+    @game.pick is none and @game.next() == (old @game).latest().main.form
+  }
+
   claim if step.move is :invite(none) { @game.partner is none }
 
   // What has been recorded stays as it was, except that a chord may end.
@@ -129,6 +145,7 @@ pub fn Piece.apply(edit self, step: Step) {
     :press(key) => @press(key)
     :lift(key) => @lift(key)
     :choose(kind) => @game.choose(kind)
+    :pin(kind) => @game.pin(kind)
     :invite(partner) => @game.invite(partner)
     :voice(voicing) => @voicing = voicing
   }

@@ -27,7 +27,8 @@ pub view Help() {
         <Topic title="Change decks">
           "From the ninth card, you're offered your deck shifted, flipped, reversed, or flipped and "
           "reversed. Each begins with one to three of the notes just heard, marked in gold. Pick one "
-          "before the next pass begins, or the same deck comes round again."
+          "and play on: its notes follow yours until the pass ends. With no pick, the same deck "
+          "comes round again."
         </Topic>
         <Topic title="Add a second hand">
           "A partner deck begins with the six notes that are missing from the main deck's first six. "

@@ -8,7 +8,6 @@ import ./dial { Figure }
 
 pub view NextDeck(game: Game) {
   live offers = game.offers()
-  live is_changing = game.next != game.latest().main.form
 
   <section class="panel next-deck" class.open={not @offers.is_empty()} aria-label="Next deck">
     <header>
@@ -19,14 +18,14 @@ pub view NextDeck(game: Game) {
           <span class="advice">" Pick a deck that begins there."</span>
         }
       </small>
-      if @is_changing {
-        <span class="chosen">"Chosen: {game.next.title()}"</span>
+      if game.pick is not none {
+        <span class="chosen">"Chosen: {game.next().title()}"</span>
         <button class="link" on.click={session.choose(none)}>"Keep the same deck"</button>
       }
     </header>
     <div class="offers">
       for offer in @offers key offer.form.kind {
-        <OfferTile offer={offer} is_chosen={offer.form == game.next}/>
+        <OfferTile offer={offer} is_chosen={game.marked() == offer.form.kind}/>
       }
       if @offers.is_empty() {
         for kind in Kind.all {

@@ -1,4 +1,4 @@
-import test_tabs { BrowserTab, css, open_tab }
+import test_tabs { BrowserTab, css, open_tab, wait }
 import ../audio/speaker { Speaker }
 import ../helpers { Silence, berg, cards, deal, heard }
 
@@ -39,15 +39,38 @@ test "the deck that's picked is the one that's laid out and heard" {
   expect tab.texts(css(".bar-title")) == ["Original", "Reversed"]
 }
 
-test "a deck that's picked early stays chosen while the pass is finished" {
+fn pick(tab: BrowserTab, kind: Kind) { tab.click(css(".offers button:nth-child({Int(kind) + 1})")) }
+
+// The title of any marked tile, and then what's said to be chosen.
+fn picked(tab: BrowserTab) -> List<Text> {
+  tab.texts(css(".offers [aria-pressed=true] strong")) + tab.texts(css(".chosen"))
+}
+
+fn heading(tab: BrowserTab) -> Text { tab.texts(css(".deck h2"))[0] }
+
+test "a pick follows its tile to the end of the pass, and is good for one change of deck" {
+  set_time_limit(120s)
+  is_reloading = each(false, true)
   tab = after([6, 3])
-  tab.click(css(".offers button:first-child"))
-  deal(tab, 2)
-  expect tab.is_visible("Chosen: Shifted, up 1") and cards(tab, ".next") == "F"
-  expect tab.texts(css(".deck h2")) == ["Pass 1 Original 11 of 12 dealt"]
-  deal(tab, 1)
-  expect cards(tab) == "A♭ B E♭ G B♭ C♯ F A C D E F♯"
-  expect tab.texts(css(".deck h2")) == ["Pass 2 Shifted, up 1 0 of 12 dealt"]
+  tab.set_frame_rate(2)
+  pick(tab, :flipped)
+  for shift in [4, 6, 8, 10] {
+    if shift > 4 { deal(tab, 1) }
+    if is_reloading {
+      wait(500ms)
+      tab.reload()
+    }
+
+    expect picked(tab) == ["Flipped, up {shift}", "Chosen: Flipped, up {shift}"]
+    if shift == 8 { expect heading(tab) == "Pass 1 Original 11 of 12 dealt" }
+  }
+
+  expect heading(tab) == "Pass 2 Flipped, up 10 0 of 12 dealt"
+  expect cards(tab) == "F D B♭ F♯ E♭ C A♭ E C♯ B A G"
+  for count in [6, 3] { deal(tab, count) }
+  expect tab.count(css(".offers button")) == 4 and picked(tab) == []
+  deal(tab, 3)
+  expect heading(tab) == "Pass 3 Flipped, up 10 0 of 12 dealt" and picked(tab) == []
 }
 
 test "a pick can be taken back" {
