@@ -4,8 +4,11 @@ button.link { margin-inline-start: auto; color: var(--brass); font-size: 0.8rem;
   display: grid;
   grid-template-columns: repeat(auto-fit, minmax(max(130px, 40%), 1fr));
   gap: 6px 8px;
-  min-height: 92px;
+  min-height: 72px;
 }
+
+/* This always takes one line, so that the keys don't move when it changes. */
+.footnote { height: 16px; margin-top: -4px; font-size: 0.75rem; line-height: 16px; white-space: nowrap; }
 
 .tile { grid-template-columns: minmax(0, 1fr); align-content: space-evenly; padding-block: 2px; }
 .tile strong { white-space: nowrap; }

@@ -29,7 +29,15 @@ pub view SecondHand(game: Game) {
         </button>
       }
     </div>
+    <small class="footnote" role="status">
+      if will_change(game) { "Its notes will change to fit the next deck." }
+    </small>
   </section>
+}
+
+// A tile shows the partner of the deck in play, and one that's waiting will join the next deck.
+fn will_change(game: Game) -> Bool {
+  game.pick is not none and game.partner is not none and game.partner != game.seated()
 }
 
 fn guidance(game: Game) -> Str {

@@ -1,6 +1,6 @@
 import test_tabs { BrowserTab, css, open_tab }
 import ../audio/speaker { Speaker }
-import ../helpers { Silence, cards, deal, heard, schoenberg }
+import ../helpers { Silence, berg, cards, deal, heard, schoenberg }
 
 with test_tabs, Speaker = Silence {}
 
@@ -123,4 +123,35 @@ test "every key of each pad deals what it says, from its own hand's deck" {
   }
 
   expect heard() == wanted
+}
+
+const warning = "Its notes will change to fit the next deck."
+
+test "a late partner's tile shows the partner of the deck in play, and says that it will change" {
+  tab = open_tab(berg)
+  for count in [6, 3] { deal(tab, count) }
+  tab.click(css(".offers button:first-child"))
+  tab.click("Reversed partner: F E♭ C♯ B A♭ E")
+  expect tab.texts(css(".partners [aria-pressed=true] .notes > span")).join(" ") == "F E♭ C♯ B A♭ E"
+  expect tab.is_visible("Joins at the next pass.") and tab.is_visible(warning)
+  deal(tab, 3)
+  expect tab.texts(css(".deck h2"))[0] == "Pass 2 Shifted, up 10 0 of 12 dealt"
+  expect cards(tab) == "F A♭ C E G B♭ D F♯ A B C♯ E♭"
+  expect tab.texts(css(".partners [aria-pressed=true] .notes > span")).join(" ") == "E♭ C♯ B A F♯ D"
+  expect cards(tab, hand: "second").starts_with("E♭ C♯ B A F♯ D ") and not tab.is_visible(warning)
+}
+
+test "a partner's notes are said to change only while it's waiting and a deck is picked" {
+  (keys, is_warned) = each(
+    ("; k right", false),
+    ("; k shift+p", false),
+    ("; k shift+p right", true),
+    // A partner that's playing stays, gives way to another, or leaves.
+    ("shift+p ; ; k right", false),
+    ("shift+p ; ; k right shift+p", true),
+    ("shift+p ; ; k right shift+p shift+p", false),
+  )
+  tab = open_tab(schoenberg)
+  for key in keys.split(' ') { tab.press(key) }
+  expect tab.is_visible(warning) == is_warned
 }
