@@ -9,9 +9,11 @@ button.link { margin-inline-start: auto; color: var(--brass); font-size: 0.8rem;
 
 /* This always takes one line, so that the keys don't move when it changes. */
 .footnote { height: 16px; margin-top: -4px; font-size: 0.75rem; line-height: 16px; white-space: nowrap; }
+.footnote strong { color: var(--brass); }
 
 .tile { grid-template-columns: minmax(0, 1fr); align-content: space-evenly; padding-block: 2px; }
 .tile strong { white-space: nowrap; }
+.partners .tile small { color: inherit; font-size: 0.7rem; line-height: 1.15; }
 .tile .notes { gap: 3px; }
 .tile .notes > span { background: var(--hand); color: #fffdf6; font-weight: 600; }
 .tile[aria-pressed="true"] .notes > span { background: var(--ivory); color: var(--hand); }
@@ -21,4 +23,4 @@ button.link { margin-inline-start: auto; color: var(--brass); font-size: 0.8rem;
 }
 
 /* With room to spare, the notes are the shape of cards. */
-.partners:not(:has(> :nth-child(3))) .notes > span { padding-block: 9px; }
+.partners:not(:has(> :nth-child(3))) .notes > span { padding-block: 5px; }

@@ -16,13 +16,16 @@ pub view SecondHand(game: Game) {
     <div class="partners">
       for partner in game.partners() key partner.relation {
         opening = partner.deck.notes[..half]
+        meaning = "The main deck, {partner.relation.title.lower_ascii()}"
         <button
           class="plain tile"
           aria-pressed={game.partner == partner.relation}
           aria-label="{partner.relation.title} partner: {note.names(opening)}"
+          aria-description={meaning}
           on.click={session.invite(partner.relation)}
         >
           <strong>{partner.relation.title}</strong>
+          <small>{meaning}</small>
           <span class="notes">
             for each in opening { <span>{note.name(each)}</span> }
           </span>
@@ -30,7 +33,11 @@ pub view SecondHand(game: Game) {
       }
     </div>
     <small class="footnote" role="status">
-      if will_change(game) { "Its notes will change to fit the next deck." }
+      if will_change(game) {
+        <strong>"Its notes will change to fit the next deck."</strong>
+      } else {
+        "A row of cards is named from the original."
+      }
     </small>
   </section>
 }

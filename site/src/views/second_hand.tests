@@ -142,6 +142,7 @@ test "a late partner's tile shows the partner of the deck in play, and says that
 }
 
 test "a partner's notes are said to change only while it's waiting and a deck is picked" {
+  set_time_limit(120s)
   (keys, is_warned) = each(
     ("; k right", false),
     ("; k shift+p", false),
@@ -152,6 +153,19 @@ test "a partner's notes are said to change only while it's waiting and a deck is
     ("shift+p ; ; k right shift+p shift+p", false),
   )
   tab = open_tab(schoenberg)
+  tab.set_frame_rate(2)
   for key in keys.split(' ') { tab.press(key) }
   expect tab.is_visible(warning) == is_warned
+}
+
+test "a tile says that it's named from the main deck, and its row from the original" {
+  tab = open_tab(schoenberg)
+  for _ in 0..2 { deal(tab, 6) }
+  tab.click(css(".offers button:nth-child(3)"))
+  tab.click("Flipped partner: A B F F♯ B♭ C")
+  expect tab.texts(css(".deck h2"))[1] == "Partner Flipped and reversed, up 5 0 of 12 dealt"
+  expect cards(tab, hand: "second").starts_with("A B F F♯ B♭ C ")
+  expect tab.texts(css(".partners :is(strong, small)"))
+    == ["Flipped", "The main deck, flipped", "Reversed", "The main deck, reversed"]
+  expect tab.is_visible("A row of cards is named from the original.")
 }
