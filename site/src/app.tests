@@ -1,5 +1,5 @@
 import test_tabs { BoundingBox, BrowserTab, css, open_tab }
-import ./helpers { Silence, cards, deal, heard }
+import ./helpers { Silence, cards, deal, heard, is_inside }
 
 with test_tabs, Speaker = Silence {}
 
@@ -80,14 +80,6 @@ const frames: List<(Text, F64)> = [
 ]
 
 const text_tags = ":is(h1, h2, p, label, small, strong, b, span, .link)"
-
-// Layout rounds, so half a pixel doesn't count.
-fn is_inside(text: BoundingBox, frame: BoundingBox) -> Bool {
-  text.x > frame.x - 0.5
-    and text.y > frame.y - 0.5
-    and text.x + text.width < frame.x + frame.width + 0.5
-    and text.y + text.height < frame.y + frame.height + 0.5
-}
 
 // Where there's text that's too wide for its place, or that runs over any edge of its frame.
 fn cut_off(tab: BrowserTab) -> List<Text> {

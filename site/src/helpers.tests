@@ -1,4 +1,4 @@
-import test_tabs { BrowserTab, css }
+import test_tabs { BoundingBox, BrowserTab, css }
 import ./audio/speaker { Speaker }
 import ./rules/piece { Key }
 import ./rules/pitch { Pitch }
@@ -16,6 +16,14 @@ pub fn deal(tab: BrowserTab, count: Int, octave: Int = 4, hand: Str = "Main") {
 // The names on the cards that match, such as "G B♭ D".
 pub fn cards(tab: BrowserTab, which: Str = "", hand: Str = "main") -> Text {
   tab.texts(css(".deck.{hand}-hand li{which}")).join(" ")
+}
+
+// Layout rounds, so half a pixel doesn't count.
+pub fn is_inside(box: BoundingBox, frame: BoundingBox) -> Bool {
+  box.x > frame.x - 0.5
+    and box.y > frame.y - 0.5
+    and box.x + box.width < frame.x + frame.width + 0.5
+    and box.y + box.height < frame.y + frame.height + 0.5
 }
 
 pub data Silence {}
