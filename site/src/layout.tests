@@ -60,3 +60,30 @@ test "on a phone, the cards, the keys and the open offers are in view together" 
   expect tab.count(css(".offers button")) == 4
   expect obstacles(tab, screen) == []
 }
+
+const other_phones: List<Screen> = [
+  Screen { width: 320, height: 640 },
+  Screen { width: 430, height: 740 },
+  Screen { width: 640, height: 360 },
+  Screen { width: 932, height: 430 },
+]
+
+// Webern's row has a partner of every kind, and so the longest titles.
+const webern = "/#ba2376845019"
+
+test "on any phone, the instrument stays in view and in place all through a piece" {
+  set_time_limit(120s)
+  screen = each(phones + other_phones)
+  tab = open_on(screen, webern)
+  places = tab.bounding_boxes(css(".stage, .offers .tile"))
+
+  // Offers open, a deck and a late partner are picked, and two hands go on to another pick.
+  for keys in ["", "; k", "left shift+p shift+p", "k", "; g k", "left k"] {
+    play(tab, keys)
+    expect obstacles(tab, screen) == []
+    expect tab.bounding_boxes(css(".stage, .offers .tile")) == places
+  }
+
+  expect tab.count(css(".keys button")) == 50 and not tab.overflows_horizontally(css("html"))
+  expect is_in_view(tab.bounding_box("Keep the same deck"), screen)
+}
