@@ -33,6 +33,7 @@ It's written in Stet, whose pages are experimental. It has only been tried in Ch
 - A chord stays inside the chosen octave, unless **Spread chords** stacks it upward from there. A note that would be off the top of the piano goes back to that octave.
 - A link names only the kind of deck that was picked, so which deck wins a tie must never change.
 - A piece is kept in the address and the tab's history, and isn't stored anywhere else.
+- A phone shows the cards, every key and the four offers together, from 320×640 upright and 640×360 on its side, with each key at least 28 pixels each way. An offer there shows just its first three notes. The partners are further down, and so is the dial, which an upright phone leaves out.
 - A chord's names may overlap on a phone's roll.
 - The recording cuts a silence to two seconds, and a wait with a key held to eight. Listening, saving and copying a link let go of any held keys.
 - The address changes at most every 0.4 seconds while someone plays, since browsers limit that. So leaving at once can lose that much.

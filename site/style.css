@@ -111,11 +111,44 @@ button.tile[aria-pressed="true"] { background: var(--hand); color: #fffdf6; box-
   .piano { grid-template-rows: auto 140px minmax(500px, 1fr) auto; }
 }
 
-@media (width < 700px) {
-  .roll { --stage-top: 38px; }
-  .piano { grid-template-rows: auto 124px 440px auto; gap: 10px; min-height: 0; padding: 10px 10px 16px; }
+/* A phone shows the cards, the keys and the offers together. The stage gets the height that the
+   masthead, the cards and the offers leave, and the partners are below the screen. */
+@media (width < 700px) or (height < 500px) {
+  .piano {
+    grid-template-rows: auto 110px clamp(290px, 100svh - 316px, 440px) auto;
+    gap: 6px;
+    min-height: 0;
+    padding: 6px 10px 16px;
+  }
+
+  .stage { grid-template-rows: minmax(0, 1fr) minmax(196px, 1.4fr); gap: 3px; border-width: 3px; }
+  .roll { --stage-top: 24px; }
   .table-top > .dial { display: none; }
+  .panel > header small { font-size: 0.78rem; }
   .panel > header { flex-wrap: wrap; height: auto; white-space: normal; }
+}
+
+/* On its side, it has the offers beside the cards, a pad at each end, and the dial further down. */
+@media (width >= 560px) and (height < 500px) {
+  .piano {
+    grid-template:
+      "masthead masthead" auto
+      "cards offers" 110px
+      "stage stage" max(186px, 100svh - 168px)
+      "partners dial" auto
+      / minmax(0, 1fr) minmax(0, 1fr);
+    column-gap: 16px;
+  }
+
+  .table-top, .choices { display: contents; }
+  .masthead { grid-area: masthead; }
+  .decks { grid-area: cards; }
+  .next-deck { grid-area: offers; }
+  .panel.second-hand { grid-area: partners; }
+  .table-top > .dial { display: block; grid-area: dial; justify-self: center; height: 140px; }
+  .stage { display: flex; grid-area: stage; }
+  .stage .pad { flex-basis: 32%; }
+  .roll, .pad { --stage-top: 38px; }
 }
 
 @media (prefers-reduced-motion: reduce) {

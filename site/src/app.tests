@@ -106,6 +106,7 @@ test "nothing is cut off, and the keys stay put as a partner joins and offers co
     (390, 800),
     (700, 800),
     (820, 1100),
+    (844, 390),
     (1024, 768),
     (1120, 760),
     (1366, 650),

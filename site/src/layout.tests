@@ -1,4 +1,4 @@
-import test_tabs { BoundingBox, BrowserTab, css, open_tab }
+import test_tabs { BoundingBox, BrowserTab, css, open_blank_tab }
 import ./audio/speaker { Speaker }
 import ./helpers { Silence, berg, is_inside }
 
@@ -12,8 +12,11 @@ const phones: List<Screen> = [
   Screen { width: 360, height: 640 },
 ]
 
-fn open_on(screen: Screen, address: Str) -> BrowserTab {
-  tab = open_tab(address)
+// Stet's look gives a touch screen larger controls.
+fn open_on(screen: Screen, address: Str, is_touched: Bool = true) -> BrowserTab {
+  tab = open_blank_tab()
+  if is_touched { tab.add_touch_screen() }
+  tab.visit(address)
   tab.set_reduced_motion(true)
   tab.set_frame_rate(2)
   tab.resize(screen.width, screen.height)
@@ -54,7 +57,7 @@ test "on a phone, the cards, the keys and the open offers are in view together" 
   set_time_limit(120s)
   screen = each(phones)
   hands = each(1, 2)
-  tab = open_on(screen, berg)
+  tab = open_on(screen, berg, is_touched: each(true, false))
   play(tab, if hands == 1 { "; k" } else { "shift+p ; g k" })
   expect tab.count(css(".deck li")) == 12 * hands and tab.count(css(".keys button")) == 25 * hands
   expect tab.count(css(".offers button")) == 4

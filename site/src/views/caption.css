@@ -33,6 +33,8 @@
   font-variant-numeric: tabular-nums;
 }
 
-@media (width < 700px) {
-  .welcome { gap: 6px; font-size: 0.8rem; }
+@media (width < 700px) or (height < 500px) {
+  .welcome { gap: 3px; padding: 2px 24px; font-size: 0.72rem; line-height: 1.25; }
+  .welcome p:first-child { font-size: min(0.95rem, 4vw); }
+  .welcome button { height: 32px; min-height: 0; margin-top: 2px; padding-block: 0; }
 }

@@ -74,8 +74,20 @@ rect { fill: #fffdf6; stroke: #8a8170; stroke-width: 0.07; }
 rect.black { fill: var(--ebony); stroke: none; }
 rect.marked { fill: var(--hand); }
 
-@media (width < 380px) {
+@media (width < 380px) or (height < 500px) {
   h2 { font-size: 0.75rem; }
+}
+
+@media (width < 700px) or (height < 500px) {
+  h2, h2 small { line-height: 1; }
+  h2 small { font-size: 0.9em; }
+}
+
+/* On a phone's side, the cards have only half of the width. */
+@media (height < 500px) {
+  ol { gap: 3px; }
+  li .note-card { border-radius: 4px; }
+  li.dealt .note-card { --edge: 1.5px; }
 }
 
 @container (height < 76px) or (width < 44px) {
@@ -89,7 +101,7 @@ li.dealt .note-card {
     repeating-linear-gradient(-45deg, #fff2 0 1px, transparent 1px 7px),
     var(--hand);
   color: var(--ivory);
-  box-shadow: inset 0 0 0 min(0.35vw, 4px) var(--ivory), 0 2px 4px #0005;
+  box-shadow: inset 0 0 0 var(--edge, min(0.35vw, 4px)) var(--ivory), 0 2px 4px #0005;
   animation: turn-down 0.25s ease-out;
 }
 

@@ -10,14 +10,27 @@ button:not(.primary) { border-color: #fff3; background: #0003; color: var(--ivor
 button:not(.primary):enabled:hover { background: #fff2; }
 .listen { min-width: 6.2em; }
 
-@media (width < 1020px) {
+@media (width < 1020px) or (height < 500px) {
   .tools span { position: absolute; width: 1px; overflow: hidden; clip-path: inset(50%); }
 }
 
-@media (width < 700px) {
+/* A touch screen's larger buttons would take another line, which the keys and offers need. */
+@media (width < 700px) or (height < 500px) {
   .masthead { justify-content: space-between; gap: 6px; }
-  hgroup { order: -2; min-width: 50%; }
-  h1 { font-size: 1.35rem; }
   p { display: none; }
-  label { order: -1; font-size: 0.78rem; }
+  label { min-height: 0; font-size: 0.78rem; }
+  .tools { gap: 4px; }
+  .tools button { height: 36px; min-height: 0; padding: 0; font-size: 0.875rem; }
+  .tools button:not(.listen) { width: clamp(36px, 11vw, 42px); min-width: 0; }
+}
+
+@media (width < 700px) {
+  hgroup { order: -2; min-width: 50%; }
+  h1 { font-size: min(1.35rem, 6vw); }
+  label { order: -1; }
+}
+
+@media (width >= 560px) and (height < 500px) {
+  hgroup { min-width: 0; }
+  h1 { font-size: 1.15rem; }
 }

@@ -30,16 +30,24 @@ button.tile { animation: arrive 0.25s ease-out; }
   header:has(.chosen) .advice { display: none; }
 }
 
-@media (width < 860px) {
+@media (width < 860px) or (height < 500px) {
   .tile { grid-template-columns: minmax(0, 1fr); }
   .tile > :global(.figure) { display: none; }
 }
 
 /* A phone has room for only how each deck begins. */
-@media (width < 700px) {
+@media (width < 700px) or (height < 500px) {
+  .next-deck { gap: 4px; }
+
+  /* The header always has two lines' room, so that a pick doesn't move the tiles. */
+  .next-deck > header { align-content: center; height: 36px; }
+  .next-deck > header > * { margin-block: 0; line-height: 17px; }
+  .chosen { order: 1; width: 100%; }
+  button.link { margin-inline-start: auto; }
+
   .offers { gap: 5px; }
-  .tile { align-content: space-between; height: auto; min-height: 74px; padding: 6px; }
-  .tile strong { font-size: 0.7rem; }
+  .tile { align-content: space-between; height: auto; min-height: 70px; padding: 4px 5px; }
+  .tile strong { font-size: min(0.7rem, 3.4cqw); }
   .tile .notes { grid-template-columns: repeat(3, minmax(0, 1fr)); }
   .notes > :nth-child(n + 4), .waiting small { display: none; }
   .waiting { align-content: center; text-align: center; }

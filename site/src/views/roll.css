@@ -21,6 +21,7 @@
   border-top: 1px solid #b9a77c66;
   color: #776944;
   font-size: 0.68rem;
+  line-height: 1;
 }
 
 .octave:nth-child(odd) { background: #b9a77c1c; }
