@@ -90,3 +90,35 @@ test "on any phone, the instrument stays in view and in place all through a piec
   expect tab.count(css(".keys button")) == 50 and not tab.overflows_horizontally(css("html"))
   expect is_in_view(tab.bounding_box("Keep the same deck"), screen)
 }
+
+const controls = ":is(button, label, .tile):not(.toast *)"
+
+const music = "{berg}NgAANwHbGAATGQFhfAAAGAKTGQFhGAAgGQE4"
+
+fn count_covered(tab: BrowserTab, selector: Str = controls) -> Int {
+  if tab.count(css(".toast")) == 0 { return 0 }
+
+  // The gaps in the list would take a tap too.
+  notices = tab.bounding_boxes(css(".toasts, .toast"))
+  tab.bounding_boxes(css(selector)).count(box => notices.any(notice => notice.overlaps(box)))
+}
+
+test "on a phone, a notice covers no control and moves none, and its own button works" {
+  set_time_limit(120s)
+  screen = each(phones)
+  tab = open_on(screen, berg, is_touched: each(true, false))
+  play(tab, "; k")
+  lasting = css(".masthead :is(button, label), .keys button, .offers .tile")
+  places = tab.bounding_boxes(lasting)
+  tab.click("Shuffle")
+  expect tab.is_visible("Started a new piece.")
+  expect count_covered(tab) == 0 and tab.bounding_boxes(lasting) == places
+  tab.visit(music)
+  expect tab.is_visible("This link holds a piece of music.")
+  expect count_covered(tab) == 0 and tab.bounding_boxes(lasting) == places
+  expect tab.bounding_boxes(css(".toast")).all(notice => is_in_view(notice, screen))
+  tab.click("Play it")
+  expect tab.is_visible("Stop")
+  tab.click("Undo")
+  expect tab.texts(css(".deck h2")) == ["Pass 1 Original 9 of 12 dealt"]
+}
