@@ -122,3 +122,37 @@ test "on a phone, a notice covers no control and moves none, and its own button 
   tab.click("Undo")
   expect tab.texts(css(".deck h2")) == ["Pass 1 Original 9 of 12 dealt"]
 }
+
+// These are at the edges of the layouts for larger windows.
+const windows: List<Screen> = [
+  Screen { width: 700, height: 500 },
+  Screen { width: 1020, height: 768 },
+  Screen { width: 1280, height: 490 },
+  Screen { width: 1280, height: 500 },
+]
+
+test "no notice covers a control, in a pile, on a scrolled page or by a dialog" {
+  set_time_limit(120s)
+  screen = each(phones + other_phones + windows)
+  is_touched = if windows.has(screen) { each(true, false) } else { true }
+  tab = open_on(screen, "/#777777777777", is_touched: is_touched)
+  for keys in ["", "h shift+s", "h shift+s", "h shift+s", "shift+p ; g k left"] {
+    play(tab, keys)
+    expect count_covered(tab) == 0
+  }
+
+  tab.click("Copy link")
+  expect is_in_view(tab.bounding_box(css(".toast", showing: "Copied a link")), screen)
+  expect count_covered(tab) == 0
+  for distance in [60.0, 1000.0] {
+    tab.scroll_by(css(".paper"), 0.0, distance)
+    expect count_covered(tab) == 0
+  }
+
+  for (opener, closer) in [("How to play", "Close"), ("Arrange", "Cancel")] {
+    tab.click(opener)
+    expect count_covered(tab, selector: "dialog {controls}") == 0
+    tab.click(closer)
+    expect tab.is_visible("Undo") and count_covered(tab) == 0
+  }
+}
