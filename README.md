@@ -34,6 +34,7 @@ It's written in Stet, whose pages are experimental. It has only been tried in Ch
 - A link names only the kind of deck that was picked, so which deck wins a tie must never change.
 - A piece is kept in the address and the tab's history, and isn't stored anywhere else.
 - A phone shows the cards, every key and the four offers together, from 320×640 upright and 640×360 on its side, with each key at least 28 pixels each way. An offer there shows just its first three notes. The partners are further down, and so is the dial, which an upright phone leaves out.
+- A notice covers no button, switch, key or tile, and moves none. It lies on the cards, or beside the title in a wide window, and scrolls with them. Only the newest three show, and none while a dialog is open.
 - A chord's names may overlap on a phone's roll.
 - The recording cuts a silence to two seconds, and a wait with a key held to eight. Listening, saving and copying a link let go of any held keys.
 - The address changes at most every 0.4 seconds while someone plays, since browsers limit that. So leaving at once can lose that much.

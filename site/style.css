@@ -19,8 +19,26 @@
 .piano dialog button:not(.primary, .order *) { background: #0004; }
 .piano dialog kbd { color: var(--ivory); }
 
-/* Notices stay clear of the keys and the offers. */
-.toasts { --toasts-inset: 10px auto auto max(12px, 50vw - 19rem); }
+/* A notice covers no control. So it scrolls with the page, stands aside for a dialog, and gives way
+   to three newer ones. A wide window has room for it beside the title. */
+.toasts { position: absolute !important; --toasts-inset: 10px auto auto calc(50vw - 19rem); }
+.toast:nth-child(n + 4), dialog .toast { display: none; }
+
+/* Elsewhere it lies on the cards, where three just fit. */
+@media (width < 1280px) or (height < 500px) or (pointer: coarse) {
+  .toasts { width: min(22rem, 100vw - 20px); --toasts-inset: 76px auto auto 10px; }
+  .toast { width: auto; margin: 0 0 2px; padding-block: 1px; padding-right: 2px; font-size: 0.8rem; line-height: 1.15; }
+  .toast button { height: 32px; min-height: 0; font-size: inherit; }
+
+  @supports (anchor-name: --cards) {
+    .decks { anchor-name: --cards; }
+
+    .toasts {
+      width: min(22rem, anchor-size(--cards width));
+      --toasts-inset: anchor(--cards top) anchor(--cards right) auto auto;
+    }
+  }
+}
 
 .main-hand { --hand: var(--red); }
 .second-hand { --hand: var(--blue); }

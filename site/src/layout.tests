@@ -96,7 +96,7 @@ const controls = ":is(button, label, .tile):not(.toast *)"
 const music = "{berg}NgAANwHbGAATGQFhfAAAGAKTGQFhGAAgGQE4"
 
 fn count_covered(tab: BrowserTab, selector: Str = controls) -> Int {
-  if tab.count(css(".toast")) == 0 { return 0 }
+  if not tab.is_visible(css(".toast")) { return 0 }
 
   // The gaps in the list would take a tap too.
   notices = tab.bounding_boxes(css(".toasts, .toast"))
@@ -152,6 +152,7 @@ test "no notice covers a control, in a pile, on a scrolled page or by a dialog" 
   for (opener, closer) in [("How to play", "Close"), ("Arrange", "Cancel")] {
     tab.click(opener)
     expect count_covered(tab, selector: "dialog {controls}") == 0
+    expect not tab.is_visible(css(".toast"))
     tab.click(closer)
     expect tab.is_visible("Undo") and count_covered(tab) == 0
   }
