@@ -14,7 +14,7 @@ It's written in Stet, whose pages are experimental. It has only been tried in Ch
 ## Playing
 
 - **Deal** by tapping the keys. Higher is a higher octave, and further right is a bigger handful: 1, 2, 3, 4 or 6 cards. Hold a key to let it ring, or slide for a run. The paper roll and the cards deal single cards, and the computer's keyboard works too, with Shift for one octave of each hand when there are two. **Show me** plays a short study on your deck.
-- **Change decks** near the end of a pass, when four are offered: the original shifted, flipped, reversed, and both flipped and reversed.
+- **Change decks** near the end of a pass, when four are offered: the original shifted, flipped, reversed, and both flipped and reversed. Pick one and play on, and it will begin where the pass ends.
 - **Add a second hand** by picking a partner deck.
 - **Shuffle** for a new deck, or **Arrange** one by hand or from a composer's row. Either starts a new piece. If the old one was played or arranged, or came by a link, there's an Undo, and the browser's Back returns to it later.
 - **Listen** to what you've played, or save it as MIDI. The page's address holds the whole piece, so a reload keeps it and a link shares it.
@@ -50,7 +50,8 @@ These hold for every deck and every sequence of moves. The claims are in site/sr
 - A tap deals from the hand that was asked if that hand has a card that it may play, and otherwise from the other. It deals as many cards as were asked for, or all that the hand may play if that's fewer, and never none.
 - Every offered deck is a true transformation of the original: it has the original's intervals, upright or inverted, forward or backward. So is every partner that's offered.
 - One deck of each kind is offered from the ninth card until the next pass begins. Each starts with the last one, two or three notes heard, and no deck of its kind starts with more of those three.
-- The deck that's picked is the one that's laid out next. With no pick, the same deck comes round again.
+- A picked tile stays marked until the pick is replaced or taken back, or its pass begins. The deck that's laid out is the one that this tile has after the last card, so it begins with the last one, two or three notes of the pass before. With no pick, no tile is marked and the same deck comes round again.
+- A pinned deck is the one that its tile had when it was picked, and it's laid out next whatever is dealt meanwhile. That an old link's picks are read as pins is only tested.
 - A partner is offered only if its first six notes share none with the main deck's first six. Every kind that has such a deck is offered once, and there's always at least one.
 - The second hand gets the very deck that's offered for the kind that was picked. It joins, changes or leaves at once if it hasn't played and the main hand isn't past its sixth card, and otherwise at the next pass. That kind is still on offer whichever deck the main hand goes on to.
 - Each press records one chord, of just the notes that it dealt, in the octave that was pressed or spread upward from there. Its pitches and its start never change afterward, and it ends just when its own key is lifted or pressed again.
@@ -61,10 +62,11 @@ The proofs begin at a move, such as a press of one key, and end at the lists tha
 
 ## What's only tested
 
-- That a pointer, a finger or the keyboard makes the move that it should, and that the cards, tiles, dial and roll show what the rules give them. So are timing, playback, Undo, Back and keeping the piece in the address.
+- That a pointer, a finger or the keyboard makes the move that it should, and that the cards, tiles, dial and roll show what the rules give them, with the right words beside them. So are timing, playback, Undo, Back and keeping the piece in the address.
 - The sound. test/sound.mjs plays the built page in Chromium and renders its audio into memory. It finds the dealt pitches there and no others, for all 60 pitches and each size of handful, and checks the damping, the level, the echo and the order in which a chord is rolled. It can't tell a note from an overtone of a lower one. Nobody has judged the tone by ear.
-- That no text runs out of its place, at eight window sizes from 320 pixels wide, in the test machine's fonts. The dialogs, the dial and the roll's notes are tried at three, and nothing checks whether one note covers another.
-- That a link reads back as the same piece, and that an old link keeps its meaning.
+- That no text runs out of its place, at nine window sizes from 320 pixels wide, in the test machine's fonts. The dialogs, the dial and the roll's notes are tried at three, and nothing checks whether one note covers another.
+- That the cards, keys and offers fit a phone, at seven sizes, and that notices cover no control, at eleven. A browser without CSS anchor positioning gets its notices at a fixed place, which isn't tested.
+- That a link reads back as the same piece, and that an old link keeps its meaning. Sixty long ones are checked against what they played before picks followed their tiles.
 - That a MIDI file holds every note, at the time and for the length that it was played.
 
 It isn't proved that the rest of the page never panics. Sums of times, and a few indexes and conversions in the views, links and MIDI files, are checked as it runs.
