@@ -255,13 +255,8 @@ pub proof fn picked_deck_joins(game: Game) {
     offers.begins_with_last(game.round.main.deck, game.heard(), count)
   }
 
-  if game.pick is some(:tile(kind)) {
-    spec last = game.latest().heard
-    spec link = offers.best_of_kind(kind, last, game.original).link
-    prove game.finished == game.finished[..game.finished.size - 1] + [game.latest()]
-    prove game.heard()[game.heard().size - link..] == last[last.size - link..]
-    prove offers.begins_with_last(game.round.main.deck, game.heard(), link)
-  }
+  // The piece's last notes are its latest round's.
+  prove game.finished == game.finished[..game.finished.size - 1] + [game.latest()]
 }
 
 // The partners on offer, which the page shows as tiles.
