@@ -103,7 +103,9 @@ pub fn Piece.apply(edit self, step: Step) {
   // A pick stays until it's replaced or taken back, or for a deck, until its pass begins.
   claim if step.move is not :choose(_) and step.move is not :pin(_) {
     is_used_up = step.move is :press(_) and (old @game).is_between_rounds()
-    @game.pick == if is_used_up { none } else { old @game.pick }
+    is_renewed = step.move is :press(_) and @game.pick is some(:tile(_))
+    @game.pick == (if is_used_up { none } else { old @game.pick })
+      and (is_renewed or @game.next() == (old @game).next())
   }
 
   claim if step.move is not :invite(_) { @game.partner == old @game.partner }
