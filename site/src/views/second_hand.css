@@ -13,7 +13,7 @@ button.link { margin-inline-start: auto; color: var(--brass); font-size: 0.8rem;
 
 .tile { grid-template-columns: minmax(0, 1fr); align-content: space-evenly; padding-block: 2px; }
 .tile strong { white-space: nowrap; }
-.partners .tile small { color: inherit; font-size: 0.7rem; line-height: 1.15; }
+.partners .tile small { margin: 0; color: inherit; font-size: 0.7rem; line-height: 1.15; }
 .tile .notes { gap: 3px; }
 .tile .notes > span { background: var(--hand); color: #fffdf6; font-weight: 600; }
 .tile[aria-pressed="true"] .notes > span { background: var(--ivory); color: var(--hand); }
