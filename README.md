@@ -19,6 +19,14 @@ It's written in Stet, whose pages are experimental. It has only been tried in Ch
 - **Shuffle** for a new deck, or **Arrange** one by hand or from a composer's row. Either starts a new piece. If the old one was played or arranged, or came by a link, there's an Undo, and the browser's Back returns to it later.
 - **Listen** to what you've played, or save it as MIDI. The page's address holds the whole piece, so a reload keeps it and a link shares it.
 
+## Revising
+
+- **Go back** a tap with Backspace, and forward with Shift+Backspace. [ and ] step a pass, and each of the four has a button. The strip names every pass, and pressing one goes to its start. The place is counted in taps, as in "Tap 4 of 8", and is at the end after you play or open a link.
+- **At an earlier place,** the page is as it was just before the next tap, and the roll has the later notes faint. You can try another pick, partner or Spread chords there, which is forgotten when you move or listen. Moving is silent and lets go of held keys. The address, Copy link and the MIDI file still hold the whole piece.
+- **Listen** begins at once with the next tap, or from the top if you're at the end, and leaves you at the place. A tap stops it and deals at the place. A step stops it and counts from the last tap heard, so Backspace goes to just before a slip.
+- **Play it again.** A tap at an earlier place drops all later taps and choices, and falls exactly when the tap that it replaces did. **End here** drops the same without playing. Either way, a chord that was still held when the first dropped tap began ends then.
+- **Undo** is offered if more than one tap was dropped, and the browser's Back returns to the old take. Dropping one gives neither. Old links can be revised too, and their pinned picks stay pinned.
+
 ## Choices that the brief left open
 
 - Offers open at the main hand's ninth card, and close at the next pass's first. They're renewed at each tap, so they always begin with notes that were really just heard, from either hand.
@@ -29,11 +37,15 @@ It's written in Stet, whose pages are experimental. It has only been tried in Ch
 - Two hands finish each half of their decks together, which keeps the twelve-note rule true of all that's heard. The keys of a hand that gets there first play the other's cards until they're level.
 - A partner joins at once in the first half of a pass, and otherwise at the next pass. Once it has played a card, it finishes its deck. When the main deck changes, the partner changes to match.
 - A partner's tile shows the partner of the main deck that's laid out now. If a deck is picked while a partner is waiting to join, or to take another's place, the page says that its notes will change to fit.
-- A partner's tile is named from the main deck, and says so. Its row of cards is named from the original, as the main hand's is.
+- A partner's tile is named from the main deck, in one line, such as "Main deck, reversed". Its row of cards is named from the original, as the main hand's is.
 - A chord stays inside the chosen octave, unless **Spread chords** stacks it upward from there. A note that would be off the top of the piano goes back to that octave.
 - A link names only the kind of deck that was picked, so which deck wins a tie must never change.
 - A piece is kept in the address and the tab's history, and isn't stored anywhere else.
-- A phone shows the cards, every key and the four offers together, from 320×640 upright and 640×360 on its side, with each key at least 28 pixels each way. An offer there shows just its first three notes. The partners are further down, and so is the dial, which an upright phone leaves out.
+- "End here" keeps any choices that were being tried, since they're on show, and the wait before the next tap is counted from when it's pressed. It can't be pressed during Listen.
+- During Listen, the place on show follows the music. A step during "Show me" just stops it.
+- The strip has the pass that's laid out at the piece's end, even if none of it is dealt. It shows the piece's own decks, and not one that's being tried. It scrolls when the passes don't fit.
+- A step key steps once however long it's held, as the other shortcuts do.
+- A phone shows the cards, every key, the four offers and the two tap buttons together, from 320×640 upright and 640×360 on its side, with each key at least 28 pixels each way. An offer there shows just its first three notes. The partners, the strip and its other buttons are further down, and so is the dial, which an upright phone leaves out.
 - A notice covers no button, switch, key or tile, and moves none. It lies on the cards, or beside the title in a wide window, and scrolls with them. Only the newest three show, and none while a dialog is open.
 - A chord's names may overlap on a phone's roll.
 - The recording cuts a silence to two seconds, and a wait with a key held to eight. Listening, saving and copying a link let go of any held keys.
