@@ -66,7 +66,7 @@ test "a playback changes deck and takes a partner where the player did" {
   tab = open_tab(berg)
   for _ in 0..2 { deal(tab, 6) }
   tab.click(css(".offers button:nth-child(3)"))
-  tab.click(css(".partners button", showing: "Reversed"))
+  tab.click(css(".partners button", showing: "reversed"))
   deal(tab, 1)
   deal(tab, 1, hand: "Second")
   tab.click("Listen")

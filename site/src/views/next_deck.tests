@@ -111,7 +111,7 @@ test "an arrow steps on from the marked tile, and an early pick can be taken bac
 
 test "a pick follows the second hand's cards too, when they end the pass" {
   tab = open_tab(berg)
-  tab.click(css(".partners button", showing: "Reversed"))
+  tab.click(css(".partners button", showing: "reversed"))
   deal(tab, 6)
   deal(tab, 6, hand: "Second")
   deal(tab, 3)

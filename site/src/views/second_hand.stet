@@ -16,16 +16,14 @@ pub view SecondHand(game: Game) {
     <div class="partners">
       for partner in game.partners() key partner.relation {
         opening = partner.deck.notes[..half]
-        meaning = "The main deck, {partner.relation.title.lower_ascii()}"
         <button
           class="plain tile"
+          class.long={partner.relation == :both}
           aria-pressed={game.partner == partner.relation}
           aria-label="{partner.relation.title} partner: {note.names(opening)}"
-          aria-description={meaning}
           on.click={session.invite(partner.relation)}
         >
-          <strong>{partner.relation.title}</strong>
-          <small>{meaning}</small>
+          <strong>"Main deck, {partner.relation.title.lower_ascii()}"</strong>
           <span class="notes">
             for each in opening { <span>{note.name(each)}</span> }
           </span>

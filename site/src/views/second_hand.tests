@@ -15,7 +15,7 @@ fn duet() -> BrowserTab {
 
 test "only decks that share none of the first six notes are offered" {
   tab = open_tab(schoenberg)
-  expect tab.texts(css(".partners strong")) == ["Flipped", "Reversed"]
+  expect tab.texts(css(".partners strong")) == ["Main deck, flipped", "Main deck, reversed"]
   expect tab.texts(css(".partners .notes > span")).join(" ") == "E♭ A♭ C♯ D E G E D A♭ G E♭ C♯"
   expect tab.count(css(".pad")) == 1
 }
@@ -25,7 +25,7 @@ test "the second hand deals from its own deck, and the dial shows who played wha
   expect cards(tab, hand: "second") == "E♭ A♭ C♯ D E G C B♭ F♯ F B A"
   deal(tab, 3, octave: 2, hand: "Second")
   deal(tab, 1)
-  expect tab.texts(css(".partners [aria-pressed=true] strong")) == ["Flipped"]
+  expect tab.texts(css(".partners [aria-pressed=true] strong")) == ["Main deck, flipped"]
   expect tab.texts(css(".deck h2"))
     == ["Pass 1 Original 1 of 12 dealt", "Partner Flipped, up 5 3 of 12 dealt"]
   expect heard() == ["E♭2 A♭2 C♯2", "B♭4"]
@@ -166,6 +166,20 @@ test "a tile says that it's named from the main deck, and its row from the origi
   expect tab.texts(css(".deck h2"))[1] == "Partner Flipped and reversed, up 5 0 of 12 dealt"
   expect cards(tab, hand: "second").starts_with("A B F F♯ B♭ C ")
   expect tab.texts(css(".partners :is(strong, small)"))
-    == ["Flipped", "The main deck, flipped", "Reversed", "The main deck, reversed"]
+    == ["Main deck, flipped", "Main deck, reversed"]
   expect tab.is_visible("A row of cards is named from the original.")
+}
+
+test "each tile's name is one line, and is clear of the tile's top edge" {
+  set_time_limit(120s)
+  (width, height) = each((320, 640), (640, 360), (1120, 760), (1366, 650))
+  tab = open_tab(each(berg, "/#ba2376845019"))
+  tab.resize(width, height)
+  tiles = tab.bounding_boxes(css(".partners .tile"))
+  for i, name in tab.bounding_boxes(css(".partners strong")) {
+    expect name.height < 20.0 and name.y - tiles[i].y >= 6.0
+  }
+
+  expect Set.of(tiles.map(tile => "{tile.y}")).size <= 2
+  expect not tab.overflows_horizontally(css(".partners, .partners *"))
 }
