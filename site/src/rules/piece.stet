@@ -23,11 +23,12 @@ pub type Wait = Int where 0 <= it <= longest_wait
 // `wait` is the time since the step before.
 pub data Step { wait: Wait = 0, move: Move }
 
-// What one press sounded. `form` is the main hand's deck at the time, and `end` is none while it's
-// held.
+// What one press sounded. `pass` counts the passes that were over by then, `form` is the main
+// hand's deck at the time, and `end` is none while it's held.
 pub type Chord {
   pub readonly handful: Handful,
   pub readonly pitches: List<Pitch>,
+  pub readonly pass: Int,
   pub readonly form: Form,
   pub readonly start: Int,
   pub readonly end: Int? = none,
@@ -157,7 +158,7 @@ pub fn Piece.apply(edit self, step: Step) {
 pub fn Piece.preview(self, key: Key) -> Chord {
   handful = @game.round.peek(key.hand, key.count)
   pitches = pitch.voice(handful.notes, key.octave, @voicing)
-  Chord { handful, pitches, form: @game.round.main.form, start: @time }
+  Chord { handful, pitches, pass: @game.finished.size, form: @game.round.main.form, start: @time }
 }
 
 fn Piece.press(edit self, key: Key) {
