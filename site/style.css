@@ -53,7 +53,7 @@ body {
 
 .piano {
   display: grid;
-  grid-template-rows: auto 160px minmax(290px, 1fr) auto;
+  grid-template-rows: auto 160px minmax(238px, 1fr) 36px auto;
   grid-template-columns: minmax(0, 1fr);
   gap: 16px;
   max-width: 1400px;
@@ -113,7 +113,7 @@ button.tile[aria-pressed="true"] { background: var(--hand); color: #fffdf6; box-
 
 /* A laptop's short window gives up some of the cards' height. */
 @media (height < 760px) and (width >= 700px) {
-  .piano { grid-template-rows: auto 124px minmax(250px, 1fr) auto; gap: 10px; padding-block: 8px 12px; }
+  .piano { grid-template-rows: auto 124px minmax(204px, 1fr) 36px auto; gap: 10px; padding-block: 8px 12px; }
 }
 
 @media (width < 1120px) {
@@ -126,11 +126,11 @@ button.tile[aria-pressed="true"] { background: var(--hand); color: #fffdf6; box-
   .stage { display: grid; grid-template: minmax(0, 1fr) minmax(0, 1.1fr) / 1fr 1fr; }
   .stage > .roll { grid-area: 1 / 1 / 2 / 3; }
   .stage:not(:has(> :nth-child(3))) > .pad { grid-column: 1 / 3; }
-  .piano { grid-template-rows: auto 140px minmax(500px, 1fr) auto; }
+  .piano { grid-template-rows: auto 140px minmax(448px, 1fr) 36px auto; }
 }
 
 /* A phone shows the cards, the keys and the offers together. The stage gets the height that the
-   masthead, the cards and the offers leave, and the partners are below the screen. */
+   masthead, the cards and the offers leave, and the partners and the timeline are below the screen. */
 @media (width < 700px) or (height < 500px) {
   .piano {
     grid-template-rows: auto 110px clamp(290px, 100svh - 316px, 440px) auto;
@@ -141,6 +141,7 @@ button.tile[aria-pressed="true"] { background: var(--hand); color: #fffdf6; box-
 
   .stage { grid-template-rows: minmax(0, 1fr) minmax(196px, 1.4fr); gap: 3px; border-width: 3px; }
   .roll { --stage-top: 24px; }
+  .timeline { order: 1; }
   .table-top > .dial { display: none; }
   .panel > header small { font-size: 0.78rem; }
   .panel > header { flex-wrap: wrap; height: auto; white-space: normal; }
@@ -154,6 +155,7 @@ button.tile[aria-pressed="true"] { background: var(--hand); color: #fffdf6; box-
       "cards offers" 110px
       "stage stage" max(186px, 100svh - 168px)
       "partners dial" auto
+      "timeline timeline" auto
       / minmax(0, 1fr) minmax(0, 1fr);
     column-gap: 16px;
   }
@@ -163,6 +165,7 @@ button.tile[aria-pressed="true"] { background: var(--hand); color: #fffdf6; box-
   .decks { grid-area: cards; }
   .next-deck { grid-area: offers; }
   .panel.second-hand { grid-area: partners; }
+  .timeline { grid-area: timeline; }
   .table-top > .dial { display: block; grid-area: dial; justify-self: center; height: 140px; }
   .stage { display: flex; grid-area: stage; }
   .stage .pad { flex-basis: 32%; }

@@ -13,6 +13,7 @@ import ./views/next_deck { NextDeck }
 import ./views/pad { Pad }
 import ./views/roll { Roll }
 import ./views/second_hand { SecondHand }
+import ./views/timeline { Timeline }
 
 // Nothing on the page strikes a note but the sounding of a move that's recorded or replayed.
 claim never uses Speaker.strike except [speaker.sound]
@@ -36,6 +37,7 @@ view Page() {
       </Roll>
       <Pad hand={:main} piece={playback.shown}/>
     </div>
+    <Timeline/>
     <div class="choices" inert={playback.is_playing}>
       <SecondHand game={playback.shown.game}/>
       <NextDeck game={playback.shown.game}/>

@@ -9,6 +9,18 @@ pub const berg = "/#7a269048b135"
 // B♭ F C B A F♯, C♯ E♭ G A♭ D E.
 pub const schoenberg = "/#a50b96137824"
 
+// Three passes on Berg's row, with a tap each second. The fourth is held for two and a half.
+pub const eight_taps =
+  "{berg}NgAANwGQGgJYGwGQhQAAGAJYGQGQMgJYBgPoBwGQEAJYEQGQMwBkGAH0GQGQhgAABgJYBwGQ"
+
+// Presses each of the keys, such as "h k [", in turn.
+pub fn play(tab: BrowserTab, keys: Str) {
+  for key in keys.words() { tab.press(key) }
+}
+
+// Such as "Tap 4 of 8".
+pub fn place(tab: BrowserTab) -> Text { tab.texts(css(".place")).join("|") }
+
 pub fn deal(tab: BrowserTab, count: Int, octave: Int = 4, hand: Str = "Main") {
   tab.click("{hand} hand: {count.with_noun("card", "cards")}, octave {octave}")
 }

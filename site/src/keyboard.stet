@@ -3,16 +3,28 @@ import widgets/shortcuts { Command }
 import ./playback
 import ./rules/form { Kind }
 import ./rules/piece { Key }
+import ./rules/revision { Stride }
 import ./rules/typing
 import ./session
 import ./views/help
 
-pub type Shortcut = next_offer | previous_offer | next_partner | listen | shuffle | help
+pub type Shortcut =
+  | next_offer
+  | previous_offer
+  | next_partner
+  | step(Stride)
+  | listen
+  | shuffle
+  | help
 
 pub const commands: List<Command<Shortcut>> = [
   Command { id: :next_offer, label: "Pick the next offered deck", keys: "right" },
   Command { id: :previous_offer, label: "Pick the previous one", keys: "left" },
   Command { id: :next_partner, label: "Add, change or drop the partner", keys: "shift+p" },
+  Command { id: :step(:tap_back), label: "Back a tap", keys: "backspace" },
+  Command { id: :step(:tap_forward), label: "Forward a tap", keys: "shift+backspace" },
+  Command { id: :step(:pass_back), label: "Back a pass", keys: "[" },
+  Command { id: :step(:pass_forward), label: "Forward a pass", keys: "]" },
   Command { id: :listen, label: "Listen, or stop", keys: "shift+l" },
   Command { id: :shuffle, label: "Shuffle", keys: "shift+s" },
   Command { id: :help, label: "Show this help", keys: "?" },
@@ -48,6 +60,7 @@ fn run(shortcut: Shortcut) {
     :next_offer => step_through_offers(1)
     :previous_offer => step_through_offers(-1)
     :next_partner => step_through_partners()
+    :step(stride) => playback.step(stride)
     :listen => playback.listen_or_stop()
     :shuffle => session.shuffle()
     :help => help.open()
@@ -55,7 +68,7 @@ fn run(shortcut: Shortcut) {
 }
 
 fn step_through_offers(direction: Int) {
-  game = session.piece.game
+  game = session.here.game
   kinds = game.offers().map(offer => offer.form.kind)
   if kinds.is_empty() or playback.is_playing { return }
   marked = kinds.find_where(kind => game.marked() == kind)
@@ -66,7 +79,7 @@ fn step_through_offers(direction: Int) {
 // After the last partner comes playing alone.
 fn step_through_partners() {
   if playback.is_playing { return }
-  game = session.piece.game
+  game = session.here.game
   relations: List<Kind> = game.partners().map(it => it.relation)
   from = relations.find_where(relation => game.partner == relation) else -1
   session.invite(relations.get(from + 1))

@@ -1,7 +1,8 @@
 import test_tabs { BoundingBox, BrowserTab, css, open_blank_tab }
 import ./audio/speaker { Speaker }
-import ./helpers { Silence, berg, is_inside }
+import ./helpers { Silence, berg, is_inside, play }
 
+// A click would scroll to its target, so these tests play from the keyboard.
 with test_tabs, Speaker = Silence {}
 
 data Screen { width: Int, height: Int }
@@ -21,11 +22,6 @@ fn open_on(screen: Screen, address: Str, is_touched: Bool = true) -> BrowserTab 
   tab.set_frame_rate(2)
   tab.resize(screen.width, screen.height)
   tab
-}
-
-// A click would scroll to its target, so these tests play from the keyboard.
-fn play(tab: BrowserTab, keys: Str) {
-  for key in keys.words() { tab.press(key) }
 }
 
 fn is_in_view(box: BoundingBox, screen: Screen) -> Bool {

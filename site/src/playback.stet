@@ -1,6 +1,7 @@
 // Plays a piece back by making its steps again, so the cards and the keys move as they did.
 import ./audio/speaker { Speaker }
 import ./rules/piece { Key, Piece }
+import ./rules/revision { Stride }
 import ./rules/study
 import ./session
 
@@ -15,7 +16,7 @@ pub var length = 0
 pub live is_playing = play.running
 
 // What the page shows, which is the playback while there is one.
-pub live shown = if @is_playing { @replay } else { session.piece }
+pub live shown = if @is_playing { @replay } else { session.here }
 pub live playhead = if @is_playing { @position } else { session.playhead }
 pub live aim: Key? = if @is_playing { none } else { session.aim }
 
@@ -68,6 +69,10 @@ pub fn listen() {
   // Any chord that's still held has to end before the piece is copied.
   session.lift_all()
   start(session.piece)
+}
+
+pub fn step(stride: Stride) {
+  session.go_to(revision.place_after(stride, session.place, session.piece.chords))
 }
 
 pub fn show_study() { start(study.on(session.piece.game.original)) }

@@ -8,6 +8,7 @@ import ./rules/deck { Deck }
 import ./rules/form { Kind }
 import ./rules/piece { Key, Move, Piece, Step, Wait, longest_wait }
 import ./rules/pitch { Voicing }
+import ./rules/revision { Cut }
 
 // A longer silence than this is shortened, so stopping to think leaves no hole in the piece.
 const longest_rest = 2000
@@ -18,6 +19,13 @@ pub var piece = Piece(random_deck())
 
 // Counts the pieces that have been started. Within one, steps are only ever added.
 pub var piece_number = 0
+
+// At an earlier place, this is what a tap would leave of the piece, with any choices being tried.
+pub var cut: Cut? = none
+
+// What the next tap or choice carries on from.
+pub live here = if @cut is some(cut) { cut.kept } else { @piece }
+pub live place = @here.chords.size
 
 // How far the piece has got, in milliseconds.
 pub var playhead = 0
@@ -36,7 +44,14 @@ pub fn start(take other: Piece) {
   lift_all()
   @playhead = other.time
   @piece = other
+  @cut = none
   @piece_number += 1
+}
+
+pub fn go_to(place: Int) {
+  playback.stop()
+  lift_all()
+  @cut = revision.cut_at(place, @piece)
 }
 
 fn random_deck() -> Deck { deck.shuffled(Random.below(1 << 50)) }
@@ -49,7 +64,7 @@ pub fn shuffle() {
 
 pub fn start_over(original: Deck) {
   var fresh = Piece(original)
-  if @piece.voicing != fresh.voicing { fresh.apply(Step { move: :voice(@piece.voicing) }) }
+  if @here.voicing != fresh.voicing { fresh.apply(Step { move: :voice(@here.voicing) }) }
   swap_for(fresh, "Started a new piece.")
 }
 
@@ -74,32 +89,38 @@ pub fn key_under(finger: Finger) -> Key? { @fingers.get(finger) }
 pub fn press(finger: Finger, key: Key) {
   playback.stop()
   lift(finger)
+  wait = @cut?.wait else wait_so_far()
+  if @cut is some(cut) { start(cut.kept) }
   @fingers[finger] = key
-  record(:press(key))
+  record(:press(key), wait)
 }
 
 pub fn lift(finger: Finger) {
   key = @fingers.swap_remove(finger) else return
-  if not @fingers.values().has(key) { record(:lift(key)) }
+  if not @fingers.values().has(key) { record(:lift(key), wait_so_far()) }
 }
 
 pub fn lift_all() {
   for finger in @fingers.keys() { lift(finger) }
 }
 
+pub fn choose(kind: Kind?) { make_choice(:choose(kind)) }
+
+pub fn invite(partner: Kind?) { make_choice(:invite(partner)) }
+
+pub fn set_voicing(voicing: Voicing) { make_choice(:voice(voicing)) }
+
 // A choice makes no sound, so it takes up none of the piece's time.
-pub fn choose(kind: Kind?) { @piece.apply(Step { move: :choose(kind) }) }
+fn make_choice(move: Move) {
+  if edit @cut is some(cut) { cut.kept.apply(Step { move }) } else { @piece.apply(Step { move }) }
+}
 
-pub fn invite(partner: Kind?) { @piece.apply(Step { move: :invite(partner) }) }
-
-pub fn set_voicing(voicing: Voicing) { @piece.apply(Step { move: :voice(voicing) }) }
-
-fn record(move: Move) {
+fn record(move: Move, wait: Wait) {
   // The move is made first, so the chord that's sounded is the new one.
   claim before speaker.sound(sounded, made) { sounded == move and made.steps.last()?.move == move }
   claim speaker.sound.calls.size == 1
 
-  @piece.apply(Step { wait: wait_so_far(), move })
+  @piece.apply(Step { wait, move })
   @last_step_at = Clock.monotonic()
   @playhead = @piece.time
   speaker.sound(move, @piece)

@@ -65,7 +65,7 @@ view VoicingSwitch() {
     <input
       type="checkbox"
       role="switch"
-      checked={session.piece.voicing == :spread}
+      checked={session.here.voicing == :spread}
       on.change={session.set_voicing(if checked { Voicing.spread } else { Voicing.close })}
     />
     "Spread chords"

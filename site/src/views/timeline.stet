@@ -1,0 +1,44 @@
+// The place in the piece, and the ways to move it.
+import icons { Icon }
+import ../playback
+import ../rules/revision { Stride }
+import ../session
+
+pub view Timeline() {
+  <section class="timeline" aria-label="Place in the piece">
+    <StepButton stride={:pass_back} label="Back a pass" keys="[">
+      <Icon name={icons.chevrons_left}/>
+    </StepButton>
+    <TapButtons/>
+    <StepButton stride={:pass_forward} label="Forward a pass" keys="]">
+      <Icon name={icons.chevrons_right}/>
+    </StepButton>
+  </section>
+}
+
+view TapButtons() {
+  <div class="taps">
+    <StepButton stride={:tap_back} label="Back a tap" keys="Backspace">
+      <Icon name={icons.chevron_left}/>
+    </StepButton>
+    <p class="place">"Tap {session.place} of {session.piece.chords.size}"</p>
+    <StepButton stride={:tap_forward} label="Forward a tap" keys="Shift+Backspace">
+      <Icon name={icons.chevron_right}/>
+    </StepButton>
+  </div>
+}
+
+view StepButton(stride: Stride, label: Str, keys: Str, children: view()) {
+  live is_stuck = revision.place_after(stride, session.place, session.piece.chords) == session.place
+
+  // A button that was really disabled would lose the focus at each end of the piece.
+  <button
+    class="icon"
+    aria-label={label}
+    aria-disabled={@is_stuck}
+    data-tip="{label} ({keys})"
+    on.click={if not @is_stuck { playback.step(stride) }}
+  >
+    children()
+  </button>
+}
