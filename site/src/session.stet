@@ -82,6 +82,15 @@ action swap_for(other: Piece, notice: Text) {
   }
 }
 
+// Drops all that follows the place. One tap gets no Undo, so mending slips doesn't fill the
+// history.
+pub fn end_here() {
+  kept = @cut?.kept else return
+  dropped = @piece.chords.size - @place
+  if dropped > 1 { swap_for(kept, "Dropped {dropped.with_commas()} taps.") } else { start(kept) }
+  @last_step_at = Clock.monotonic()
+}
+
 pub fn aim_at(key: Key?) { @aim = key }
 
 pub fn key_under(finger: Finger) -> Key? { @fingers.get(finger) }
@@ -90,7 +99,7 @@ pub fn press(finger: Finger, key: Key) {
   playback.stop()
   lift(finger)
   wait = @cut?.wait else wait_so_far()
-  if @cut is some(cut) { start(cut.kept) }
+  end_here()
   @fingers[finger] = key
   record(:press(key), wait)
 }

@@ -1,6 +1,6 @@
 import test_tabs { BrowserTab, css, open_tab, wait }
 import ./audio/speaker { Speaker }
-import ./helpers { Silence, berg, cards, deal, eight_taps, heard, place, play }
+import ./helpers { Silence, berg, cards, deal, eight_taps, heard, place, play, schoenberg }
 import ./rules/link
 import ./rules/pitch
 import ./rules/midi
@@ -94,6 +94,69 @@ test "a tap at an earlier place falls when the one that it replaces did, and dro
     expect headings(tab) == ["Pass 3 Flipped, up 10 0 of 12 dealt"]
     tab.reload()
   }
+}
+
+test "after several taps are replaced, Undo or Back brings back the old take" {
+  set_time_limit(120s)
+  is_reloaded = each(true, false)
+  tab = open()
+  old_take = saved(tab)
+  back(tab, 4)
+  tab.press("p")
+  expect tab.is_visible("Dropped 4 taps.") and saved(tab).size == 5
+  if is_reloaded {
+    tab.reload()
+    tab.back()
+  } else {
+    tab.click("Undo")
+  }
+
+  expect place(tab) == "Tap 8 of 8" and saved(tab) == old_take and tab.address() == eight_taps
+  expect old_take[3].ends_with(" 3000-5500")
+  if is_reloaded { tab.forward() } else { tab.back() }
+  expect place(tab) == "Tap 5 of 5"
+}
+
+test "dropping one tap gives no notice and no entry in the history, and dropping two gives both" {
+  set_time_limit(120s)
+  (taps, is_played) = (each(1, 2), each(true, false))
+  tab = open(address: schoenberg)
+  tab.visit(eight_taps)
+  back(tab, taps)
+  if is_played { tab.press("h") } else { tab.click("End here") }
+  expect tab.texts(css(".toast")) == if taps == 1 { [] } else { ["Dropped 2 taps. Undo F8 ×"] }
+  expect saved(tab).size == 8 - taps + if is_played { 1 } else { 0 }
+  tab.back()
+  expect place(tab) == if taps == 1 { "Tap 0 of 0" } else { "Tap 8 of 8" }
+}
+
+test "End here is for an earlier place, and can empty the piece" {
+  set_time_limit(120s)
+  tab = open()
+  expect tab.is_disabled("End here")
+  back(tab, 1)
+  tab.click("End here")
+  expect place(tab) == "Tap 7 of 7" and headings(tab) == ["Pass 3 Reversed, up 6 0 of 12 dealt"]
+  expect tab.is_disabled("End here")
+  play(tab, "[ [")
+  tab.click("End here")
+  wait(500ms)
+  expect place(tab) == "Tap 0 of 0" and tab.address() == berg
+  tab.click("Undo")
+  expect place(tab) == "Tap 7 of 7" and saved(tab).size == 7 and heard().is_empty()
+}
+
+test "End here ends a held chord and keeps what's on show, and playing on takes its own time" {
+  set_time_limit(120s)
+  (pause, start) = each((1s, 5000), (9s, 6000))
+  tab = open()
+  back(tab, 4)
+  tab.click("Spread chords")
+  wait(5s)
+  tab.click("End here")
+  wait(pause)
+  tab.press("k")
+  expect saved(tab)[3..] == ["F2 D2 B♭2 F♯2 E♭2 C2 3000-4000", "A♭4 E5 C♯6 {start}-{start}"]
 }
 
 test "a pick that's tried is forgotten by a move, and kept by a tap" {

@@ -14,6 +14,7 @@ button {
 button.icon { width: 40px; min-width: 0; padding: 0; }
 button:enabled:not([aria-disabled="true"]):hover { background: #fff2; }
 button[aria-disabled="true"] { opacity: 0.4; cursor: default; }
+.end-here { margin-inline-start: auto; font-size: 0.85rem; }
 
 /* Its width is fixed, so that the buttons stay still as the numbers change. */
 .place {

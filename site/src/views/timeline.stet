@@ -13,6 +13,7 @@ pub view Timeline() {
     <StepButton stride={:pass_forward} label="Forward a pass" keys="]">
       <Icon name={icons.chevrons_right}/>
     </StepButton>
+    <button class="end-here" disabled={session.cut is none or playback.is_playing} on.click={session.end_here()}>"End here"</button>
   </section>
 }
 
