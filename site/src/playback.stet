@@ -20,10 +20,14 @@ pub live shown = if @is_playing { @replay } else { session.here }
 pub live playhead = if @is_playing { @position } else { session.playhead }
 pub live aim: Key? = if @is_playing { none } else { session.aim }
 
-fn start(piece: Piece) {
+// While the piece is playing, this is the last tap heard. The study's taps aren't the piece's.
+pub live place = if session.piece.chords.is_empty() { 0 } else { @shown.chords.size }
+
+// `from` is an earlier place, or none for the top.
+fn start(piece: Piece, from: Int? = none) {
   stop()
   session.lift_all()
-  play(piece)
+  play(piece, from)
 }
 
 pub fn stop() {
@@ -32,12 +36,16 @@ pub fn stop() {
   play.stop()
 }
 
-action play(piece: Piece) {
+action play(piece: Piece, from: Int?) {
   restart if running
 
-  @replay = Piece(piece.game.original)
-  (@began_at, @position, @length) = (Clock.monotonic(), 0, piece.time)
-  for step in piece.steps {
+  (@replay, @position) = match from {
+    some(taps) => (revision.up_to(taps, piece), piece.chords[taps].start)
+    none => (Piece(piece.game.original), 0)
+  }
+
+  (@began_at, @length) = (Clock.monotonic() - Duration.from_ms(@position), piece.time)
+  for step in piece.steps[@replay.steps.size..] {
     // Each wait is measured from the start, so that lateness doesn't add up.
     early = @replay.time + step.wait - elapsed()
     if early > 0 { await sleep(Duration.from_ms(early)) }
@@ -66,13 +74,13 @@ pub fn listen_or_stop() {
 pub fn listen() {
   if session.piece.chords.is_empty() { return }
 
-  // Any chord that's still held has to end before the piece is copied.
-  session.lift_all()
-  start(session.piece)
+  // This ends any chord that's still held before the piece is copied, and forgets what was tried.
+  session.go_to(session.place)
+  start(session.piece, from: session.cut?.kept.chords.size)
 }
 
 pub fn step(stride: Stride) {
-  session.go_to(revision.place_after(stride, session.place, session.piece.chords))
+  session.go_to(revision.place_after(stride, @place, session.piece.chords))
 }
 
 pub fn show_study() { start(study.on(session.piece.game.original)) }

@@ -1,5 +1,5 @@
 import test_tabs { BrowserTab, css, open_tab, wait }
-import ./helpers { Silence, berg, cards, deal, heard }
+import ./helpers { Silence, berg, cards, deal, eight_taps, heard }
 
 with test_tabs, Speaker = Silence {}
 
@@ -157,4 +157,69 @@ test "every way of taking the piece gives a chord that's still held its length" 
 
     expect tab.is_visible("0:00 of 0:03")
   }
+}
+
+const low_chord = "F2 D2 B♭2 F♯2 E♭2 C2"
+
+fn at_place(keys: Str) -> BrowserTab {
+  tab = open_tab(eight_taps)
+  tab.set_frame_rate(2)
+  helpers.play(tab, keys)
+  tab
+}
+
+test "at an earlier place, Listen begins at once with the next tap, and comes back there" {
+  tab = at_place("[ [")
+  tab.click("Listen")
+  expect heard() == [low_chord] and tab.is_visible("0:03 of 0:07") and tab.is_disabled("End here")
+  for tap in 5..=8 {
+    wait(if tap == 5 { 990ms } else { 980ms })
+    expect heard().size == tap - 4
+    wait(20ms)
+    expect heard().size == tap - 3 and helpers.place(tab) == "Tap {tap} of 8"
+  }
+
+  wait(2s)
+  expect heard()[1..] == ["A♭5", "E5 C♯5", "B4 A4 G4", "B5"]
+  expect tab.is_visible("Listen")
+    and helpers.place(tab) == "Tap 3 of 8"
+    and tab.address() == eight_taps
+}
+
+test "a chord that's held at the place isn't struck, and Stop comes back there" {
+  tab = at_place("[ [ shift+backspace shift+l")
+  expect heard() == ["A♭5"]
+  wait(1500ms)
+  tab.click("Stop")
+  expect heard() == ["A♭5", "E5 C♯5"] and helpers.place(tab) == "Tap 4 of 8"
+}
+
+test "a step stops Listen, and counts from the last tap heard" {
+  (key, tap, next) =
+    each(("backspace", 4, "A♭"), ("shift+backspace", 6, "B"), ("[", 3, "F"), ("]", 7, "B"))
+  tab = at_place("shift+l")
+  expect heard() == ["G4 B♭4 D4 F♯4 A4 C4"]
+  wait(4500ms)
+  tab.press(key)
+  wait(5s)
+  expect helpers.place(tab) == "Tap {tap} of 8"
+    and cards(tab, ".next") == next
+    and heard().size == 5
+}
+
+test "a tap stops Listen and deals at the place, where what was tried is forgotten" {
+  tab = at_place("[ [ right shift+l")
+  wait(2500ms)
+  tab.press("k")
+  wait(5s)
+  expect heard() == [low_chord, "A♭5", "E5 C♯5", "F4 D4 B♭4"] and helpers.place(tab) == "Tap 4 of 4"
+}
+
+test "a step stops Show me, whose taps aren't places in the piece" {
+  tab = open_tab(berg)
+  tab.click("Show me")
+  wait(1s)
+  expect helpers.place(tab) == "Tap 0 of 0"
+  tab.click("Back a tap")
+  expect tab.is_visible("Show me") and helpers.place(tab) == "Tap 0 of 0"
 }

@@ -13,7 +13,13 @@ pub view Timeline() {
     <StepButton stride={:pass_forward} label="Forward a pass" keys="]">
       <Icon name={icons.chevrons_right}/>
     </StepButton>
-    <button class="end-here" disabled={session.cut is none or playback.is_playing} on.click={session.end_here()}>"End here"</button>
+    <button
+      class="end-here"
+      disabled={session.cut is none or playback.is_playing}
+      on.click={session.end_here()}
+    >
+      "End here"
+    </button>
   </section>
 }
 
@@ -22,7 +28,7 @@ view TapButtons() {
     <StepButton stride={:tap_back} label="Back a tap" keys="Backspace">
       <Icon name={icons.chevron_left}/>
     </StepButton>
-    <p class="place">"Tap {session.place} of {session.piece.chords.size}"</p>
+    <p class="place">"Tap {playback.place} of {session.piece.chords.size}"</p>
     <StepButton stride={:tap_forward} label="Forward a tap" keys="Shift+Backspace">
       <Icon name={icons.chevron_right}/>
     </StepButton>
@@ -30,7 +36,9 @@ view TapButtons() {
 }
 
 view StepButton(stride: Stride, label: Str, keys: Str, children: view()) {
-  live is_stuck = revision.place_after(stride, session.place, session.piece.chords) == session.place
+  // Any step stops a playback.
+  live is_stuck = not playback.is_playing
+    and revision.place_after(stride, session.place, session.piece.chords) == session.place
 
   // A button that was really disabled would lose the focus at each end of the piece.
   <button
