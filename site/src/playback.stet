@@ -17,7 +17,8 @@ pub live is_playing = play.running
 
 // What the page shows, which is the playback while there is one.
 pub live shown = if @is_playing { @replay } else { session.here }
-pub live playhead = if @is_playing { @position } else { session.playhead }
+pub live playhead = if @is_playing { @position } else { session.cut?.time() else session.playhead }
+pub live shows_earlier_place = not @is_playing and session.cut is not none
 pub live aim: Key? = if @is_playing { none } else { session.aim }
 
 // While the piece is playing, this is the last tap heard. The study's taps aren't the piece's.

@@ -38,6 +38,9 @@ pub fn up_to(place: Int, whole: Piece) -> Piece {
 // last step to the first tap that's dropped.
 pub data Cut { kept: Piece, wait: Wait }
 
+// When the first dropped tap began.
+pub fn Cut.time(self) -> Int { @kept.time + @wait }
+
 // This is none at the end, where there's nothing to drop.
 pub fn cut_at(place: Int, whole: Piece) -> Cut? {
   dropped = try whole.chords.get(place)

@@ -21,7 +21,7 @@
   font: italic clamp(1.15rem, 2.4vw, 1.9rem) / 1.15 var(--font-heading);
 }
 
-.time {
+.time, .replacing {
   position: absolute;
   inset: 10px 10px auto auto;
   margin: 0;
@@ -32,6 +32,8 @@
   font-size: 0.75rem;
   font-variant-numeric: tabular-nums;
 }
+
+.replacing { background: var(--brass); color: var(--ebony); font-weight: 600; pointer-events: none; }
 
 @media (width < 700px) or (height < 500px) {
   .welcome { gap: 3px; padding: 2px 24px; font-size: 0.72rem; line-height: 1.25; }

@@ -1,4 +1,4 @@
-// What's written over the roll: how to begin, or how far a playback has got.
+// What's written over the roll: how to begin, how far a playback has got, or what a tap would drop.
 import icons { Icon }
 import ../playback
 import ../session
@@ -8,6 +8,9 @@ pub view Caption() {
     <p class="time" role="timer">
       "{clock(min(playback.playhead, playback.length))} of {clock(playback.length)}"
     </p>
+  } else if playback.shows_earlier_place {
+    later = session.piece.chords.size - session.place
+    <p class="replacing" role="status">"Playing will replace {later.with_noun("later tap", "later taps")}."</p>
   } else if session.piece.chords.is_empty() {
     <Welcome/>
   }

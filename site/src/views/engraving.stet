@@ -8,6 +8,9 @@ const pixels_a_second = 75.0
 // This is longer than the widest roll shows, by more than a note can be heard for.
 const drawn_milliseconds = 30_000
 
+// At an earlier place, half of the roll shows what comes after.
+const later_milliseconds = 10_000
+
 // Note heads that are fewer semitones apart than this would overlap, so they go side by side.
 const head_semitones = 4
 const head_pixels = 18.0
@@ -42,7 +45,8 @@ pub data Mark { key number: Int, chord: Chord, from: (Int, Pitch)? }
 pub fn marks(chords: [Chord], time: Int) -> List<Mark> {
   var found = List<Mark>(), latest = Map<Hand, (Int, Pitch)>()
   first = chords.partition_point(chord => chord.start < time - drawn_milliseconds)
-  for number in first..chords.size {
+  end = chords.partition_point(chord => chord.start <= time + later_milliseconds)
+  for number in first..end {
     chord = chords[number]
     hand = chord.handful.hand
     from = if chord.handful.position > 0 { latest.get(hand) } else { none }

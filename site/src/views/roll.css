@@ -30,6 +30,12 @@
 svg { overflow: visible; pointer-events: none; }
 .paper > svg { position: absolute; inset: 0; width: calc(100% - min(110px, 14%)); height: 100%; }
 
+/* At an earlier place they appear in the middle, so that the later ones can be seen. */
+.earlier .paper > svg { width: 50%; }
+.join { stroke: var(--brass); stroke-width: 3; }
+.chord.later, .bar.later, .bar-title.later { opacity: 0.3; }
+.thread.later { opacity: 0.15; }
+
 .bar { stroke: #776944; stroke-width: 1; }
 .thread { stroke: var(--hand); stroke-width: 1.2; opacity: 0.45; }
 .tail { stroke: var(--hand); stroke-width: 5; stroke-linecap: round; opacity: 0.3; }

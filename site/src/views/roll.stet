@@ -3,21 +3,33 @@ import ../playback
 import ../rules/note
 import ../rules/piece { Chord, Piece }
 import ../rules/pitch { Pitch, octaves_from_top }
+import ../session
 import ./engraving { Mark, across, down }
 import ./surface { Surface }
 
 pub view Roll(piece: Piece, playhead: Int, children: view()) {
-  live marks = engraving.marks(piece.chords, piece.time)
+  live marks = if playback.shows_earlier_place {
+    engraving.marks(session.piece.chords, playhead)
+  } else {
+    engraving.marks(piece.chords, piece.time)
+  }
 
-  <section class="roll" aria-label="Piano roll">
+  live place = piece.chords.size
+
+  <section class="roll" class.earlier={playback.shows_earlier_place} aria-label="Piano roll">
     <Surface class="paper" hand={:main} counts={[1]}>
       for octave in octaves_from_top { <div class="octave" aria-hidden="true">"C{octave}"</div> }
       <svg role="img" aria-label="{piece.chords.size.with_noun("handful", "handfuls")} played">
         <svg x="100%">
+          if playback.shows_earlier_place { <line class="join" y2="100%"/> }
           <g class="played" transform="translate({-across(playhead)} 0)">
-            for mark in @marks { <Thread mark={mark}/> }
+            for mark in @marks { <Thread mark={mark} is_later={mark.number >= @place}/> }
             for mark in @marks {
-              <Sounded chord={mark.chord} until={mark.chord.end else playhead}/>
+              <Sounded
+                chord={mark.chord}
+                until={mark.chord.end else playhead}
+                is_later={mark.number >= @place}
+              />
             }
           </g>
           if playback.aim is some(key) and not piece.held.has(key) {
@@ -34,28 +46,35 @@ pub view Roll(piece: Piece, playhead: Int, children: view()) {
 }
 
 // A main pass begins with a bar line, and any other chord is joined to the one before it.
-view Thread(mark: Mark) {
+view Thread(mark: Mark, is_later: Bool) {
   live x = across(mark.chord.start)
   live handful = mark.chord.handful
 
   if mark.from is some((time, from)) {
     <line
       class="thread {@handful.hand.name}-hand"
+      class.later={is_later}
       x1={across(time)}
       y1="{down(from)}%"
       x2={@x}
       y2="{down(mark.chord.pitches[0])}%"
     />
   } else if @handful.hand == :main and @handful.position == 0 {
-    <line class="bar" x1={@x - 14.0} x2={@x - 14.0} y1="-30" y2="100%"/>
-    <text class="bar-title" x={@x - 8.0} y="-14">{mark.chord.form.title()}</text>
+    <line class="bar" class.later={is_later} x1={@x - 14.0} x2={@x - 14.0} y1="-30" y2="100%"/>
+    <text class="bar-title" class.later={is_later} x={@x - 8.0} y="-14">
+      {mark.chord.form.title()}
+    </text>
   }
 }
 
-view Sounded(chord: Chord, until: Int) {
+view Sounded(chord: Chord, until: Int, is_later: Bool) {
   live x = across(chord.start)
 
-  <g class="chord {chord.handful.hand.name}-hand" class.held={chord.end is none}>
+  <g
+    class="chord {chord.handful.hand.name}-hand"
+    class.held={chord.end is none}
+    class.later={is_later}
+  >
     for sounded in chord.pitches {
       <line class="tail" x1={@x} x2={across(until)} y1="{down(sounded)}%" y2="{down(sounded)}%"/>
     }

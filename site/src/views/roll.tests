@@ -1,6 +1,6 @@
 import test_tabs { BrowserTab, css, open_tab, wait }
 import ../audio/speaker { Speaker }
-import ../helpers { Silence, berg, deal, heard }
+import ../helpers { Silence, berg, deal, eight_taps, heard, is_inside, play }
 
 with test_tabs, Speaker = Silence {}
 
@@ -170,4 +170,24 @@ test "whatever a press does to the layout, it deals once and ends when it's let 
     expect tab.count(css(".chord.held")) == 0
     wait(500ms)
   }
+}
+
+test "at an earlier place, the later notes are faint, and the page says that playing replaces them" {
+  tab = open_tab(eight_taps)
+  expect tab.count(css(".later, .join, .replacing")) == 0
+  play(tab, "[ [ shift+backspace")
+  expect tab.texts(css(".chord.later text")).join(" ") == "A♭ C♯ E G A B B"
+  expect tab.texts(css(".bar-title.later")) == ["Reversed, up 6"] and tab.count(css(".chord")) == 8
+  expect tab.is_visible("Playing will replace 4 later taps.")
+  wait(5s)
+  join = tab.bounding_box(css(".join"))
+  heads = tab.bounding_boxes(css(".later .head"))
+  expect (heads[0].x + heads[0].width / 2.0).is_near(join.x + join.width / 2.0, 1.0)
+  expect heads.all(head => is_inside(head, tab.bounding_box(css(".paper"))))
+  play(tab, "]")
+  expect tab.is_visible("Playing will replace 1 later tap.")
+  play(tab, "[ [")
+  expect tab.count(css(".chord.later")) == 8 and tab.count(css(".welcome, .beckons")) == 0
+  play(tab, "h")
+  expect tab.count(css(".chord")) == 1 and tab.count(css(".later, .join, .replacing")) == 0
 }
