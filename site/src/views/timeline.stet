@@ -3,6 +3,7 @@ import icons { Icon }
 import ../playback
 import ../rules/revision { Stride }
 import ../session
+import ./strip { Strip }
 
 pub view Timeline() {
   <section class="timeline" aria-label="Place in the piece">
@@ -13,6 +14,7 @@ pub view Timeline() {
     <StepButton stride={:pass_forward} label="Forward a pass" keys="]">
       <Icon name={icons.chevrons_right}/>
     </StepButton>
+    <Strip/>
     <button
       class="end-here"
       disabled={session.cut is none or playback.is_playing}
