@@ -12,6 +12,7 @@
   --blue: #245c9e;
   --soft: #b9cbbf;
   --stage-top: 46px;
+  --roll-left: 0px;
   --font-heading: "Iowan Old Style", "Palatino Linotype", Palatino, Georgia, "Liberation Serif", serif;
 }
 
@@ -140,11 +141,15 @@ button.tile[aria-pressed="true"] { background: var(--hand); color: #fffdf6; box-
   }
 
   .stage { grid-template-rows: minmax(0, 1fr) minmax(196px, 1.4fr); gap: 3px; border-width: 3px; }
-  .roll { --stage-top: 24px; }
+  .roll { --stage-top: 24px; --roll-left: 54px; }
   .timeline { order: 1; }
   .table-top > .dial { display: none; }
   .panel > header small { font-size: 0.78rem; }
-  .panel > header { flex-wrap: wrap; height: auto; white-space: normal; }
+  .panel { gap: 4px; }
+
+  /* A header always has two lines' room, so that a choice or a step moves nothing below it. */
+  .panel > header { flex-wrap: wrap; align-content: center; height: 36px; white-space: normal; }
+  .panel > header > * { margin-block: 0; line-height: 17px; }
 }
 
 /* On its side, it has the offers beside the cards, a pad at each end, and the dial further down. */
@@ -169,7 +174,7 @@ button.tile[aria-pressed="true"] { background: var(--hand); color: #fffdf6; box-
   .table-top > .dial { display: block; grid-area: dial; justify-self: center; height: 140px; }
   .stage { display: flex; grid-area: stage; }
   .stage .pad { flex-basis: 32%; }
-  .roll, .pad { --stage-top: 38px; }
+  .roll, .pad { --stage-top: 38px; --roll-left: 0px; }
 }
 
 @media (prefers-reduced-motion: reduce) {

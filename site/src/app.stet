@@ -13,7 +13,7 @@ import ./views/next_deck { NextDeck }
 import ./views/pad { Pad }
 import ./views/roll { Roll }
 import ./views/second_hand { SecondHand }
-import ./views/timeline { Timeline }
+import ./views/timeline { TapButtons, Timeline }
 
 // Nothing on the page strikes a note but the sounding of a move that's recorded or replayed.
 claim never uses Speaker.strike except [speaker.sound]
@@ -34,6 +34,7 @@ view Page() {
       }
       <Roll piece={playback.shown} playhead={playback.playhead}>
         <Caption/>
+        <TapButtons is_on_roll={true}/>
       </Roll>
       <Pad hand={:main} piece={playback.shown}/>
     </div>

@@ -77,6 +77,8 @@ const frames: List<(Text, F64)> = [
   (".keys button", 0.0),
   (".panel > header", 0.0),
   (".tile", 0.0),
+  (".taps", 0.0),
+  (".strip button", 0.0),
 ]
 
 const text_tags = ":is(h1, h2, p, label, small, strong, b, span, .link)"
@@ -87,7 +89,7 @@ fn cut_off(tab: BrowserTab) -> List<Text> {
   var found = one_liners.filter(selector => tab.overflows_horizontally(css(selector)))
   for (selector, covered) in frames {
     texts = css("{selector} {text_tags}")
-    if tab.count(texts) == 0 { continue }
+    if not tab.is_visible(texts) { continue }
     boxes = tab.bounding_boxes(css(selector))
       .map(box => BoundingBox { ..box, height: box.height - covered })
     if not tab.bounding_boxes(texts).all(text => boxes.any(box => is_inside(text, box))) {

@@ -1,6 +1,6 @@
 import test_tabs { BoundingBox, BrowserTab, css, open_blank_tab }
 import ./audio/speaker { Speaker }
-import ./helpers { Silence, berg, is_inside, play }
+import ./helpers { Silence, berg, is_inside, place, play }
 
 // A click would scroll to its target, so these tests play from the keyboard.
 with test_tabs, Speaker = Silence {}
@@ -33,18 +33,17 @@ fn is_in_view(box: BoundingBox, screen: Screen) -> Bool {
   })
 }
 
-// What keeps someone from playing and changing decks without scrolling.
+// What keeps someone from playing, changing decks and mending a slip without scrolling.
 fn obstacles(tab: BrowserTab, screen: Screen) -> List<Text> {
   var found = List<Text>()
-  for part in [".deck li", ".keys button", ".offers .tile"] {
+  for part in [".deck li", ".keys button", ".offers .tile", ".taps button"] {
     if not tab.bounding_boxes(css(part)).all(box => is_in_view(box, screen)) {
       found.push("{part} is out of view")
     }
   }
 
-  if tab.bounding_boxes(css(".keys button")).any(key => key.width < 28.0 or key.height < 28.0) {
-    found.push("a key is too small")
-  }
+  keys = tab.bounding_boxes(css(".keys button, .taps button"))
+  if keys.any(key => key.width < 28.0 or key.height < 28.0) { found.push("a key is too small") }
 
   found
 }
@@ -152,4 +151,40 @@ test "no notice covers a control, in a pile, on a scrolled page or by a dialog" 
     tab.click(closer)
     expect tab.is_visible("Undo") and count_covered(tab) == 0
   }
+}
+
+test "on a phone, an earlier place has its offers and tap buttons in view, clear of the notice" {
+  set_time_limit(120s)
+  screen = each(phones)
+  hands = each(1, 2)
+  tab = open_on(screen, berg)
+  play(tab, if hands == 1 { "; k k h h" } else { "shift+p ; g k k g h h" })
+  for _ in 0..3 { tab.tap("Back a tap") }
+  expect tab.count(css(".keys button")) == 25 * hands and tab.count(css(".offers button")) == 4
+  expect obstacles(tab, screen) == []
+  expect is_inside(tab.bounding_box(css(".replacing")), tab.bounding_box(css(".roll")))
+  play(tab, "h backspace")
+  expect tab.is_visible("Dropped 3 taps.") and count_covered(tab) == 0
+  expect obstacles(tab, screen) == []
+}
+
+test "the step buttons stay still as partners, picks and offers come and go" {
+  set_time_limit(120s)
+  screen = each(phones + other_phones[..1] + windows[..2] + [Screen { width: 1366, height: 650 }])
+  tab = open_on(screen, webern)
+  play(tab, "; k left shift+p k ; g k left shift+p shift+p shift+p shift+p ; g h")
+  buttons = css(".timeline > button, .taps button")
+  places = tab.bounding_boxes(buttons)
+  expect places.size == 5 and place(tab) == "Tap 9 of 9"
+  for _ in 0..9 {
+    play(tab, "backspace")
+    expect tab.bounding_boxes(buttons) == places
+  }
+}
+
+test "a laptop's window shows the whole page, with the timeline" {
+  screen = each(Screen { width: 1280, height: 590 }, Screen { width: 1440, height: 760 })
+  tab = open_on(screen, music, is_touched: false)
+  expect obstacles(tab, screen) == []
+  expect tab.bounding_boxes(css(".timeline, .panel")).all(box => is_in_view(box, screen))
 }

@@ -1,6 +1,6 @@
 .welcome {
   position: absolute;
-  inset: 0;
+  inset: 0 0 0 var(--roll-left);
   display: grid;
   place-content: center;
   justify-items: center;
@@ -33,10 +33,16 @@
   font-variant-numeric: tabular-nums;
 }
 
-.replacing { background: var(--brass); color: var(--ebony); font-weight: 600; pointer-events: none; }
+.replacing { top: 4px; background: var(--brass); color: var(--ebony); font-weight: 600; pointer-events: none; }
 
 @media (width < 700px) or (height < 500px) {
-  .welcome { gap: 3px; padding: 2px 24px; font-size: 0.72rem; line-height: 1.25; }
-  .welcome p:first-child { font-size: min(0.95rem, 4vw); }
+  .replacing { inset: 2px 4px auto auto; padding: 1px 6px; font-size: 0.7rem; }
+  .welcome { gap: 3px; padding: 2px 20px 2px 4px; font-size: 0.72rem; line-height: 1.25; }
+  .welcome p:first-child { font-size: min(0.95rem, 3.6vw); }
   .welcome button { height: 32px; min-height: 0; margin-top: 2px; padding-block: 0; }
+}
+
+/* On a phone's side, these go under the tap buttons. */
+@media (width >= 560px) and (height < 500px) {
+  .welcome, .time, .replacing { top: calc(var(--stage-top) + 2px); }
 }

@@ -10,7 +10,9 @@ pub view Caption() {
     </p>
   } else if playback.shows_earlier_place {
     later = session.piece.chords.size - session.place
-    <p class="replacing" role="status">"Playing will replace {later.with_noun("later tap", "later taps")}."</p>
+    <p class="replacing" role="status">
+      "Playing will replace {later.with_noun("later tap", "later taps")}."
+    </p>
   } else if session.piece.chords.is_empty() {
     <Welcome/>
   }

@@ -37,11 +37,6 @@ button.tile { animation: arrive 0.25s ease-out; }
 
 /* A phone has room for only how each deck begins. */
 @media (width < 700px) or (height < 500px) {
-  .next-deck { gap: 4px; }
-
-  /* The header always has two lines' room, so that a pick doesn't move the tiles. */
-  .next-deck > header { align-content: center; height: 36px; }
-  .next-deck > header > * { margin-block: 0; line-height: 17px; }
   .chosen { order: 1; width: 100%; }
   button.link { margin-inline-start: auto; }
 

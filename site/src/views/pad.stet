@@ -49,7 +49,9 @@ view KeyButton(target: Key, piece: Piece) {
     class="plain"
     class.down={piece.held.has(target)}
     class.aimed={playback.aim == target}
-    class.beckons={@is_home and target.hand == :main and piece.chords.is_empty() and session.cut is none}
+    class.beckons={
+      @is_home and target.hand == :main and piece.chords.is_empty() and session.cut is none
+    }
     tabindex={if @is_home { 0 } else { -1 }}
     aria-label="{title(target.hand)}: {@cards}, octave {target.octave}"
     style.--octave={target.octave}

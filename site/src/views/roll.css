@@ -3,7 +3,7 @@
   display: grid;
   flex: 1;
   min-width: 0;
-  padding-top: var(--stage-top);
+  padding: var(--stage-top) 0 0 var(--roll-left);
   overflow: hidden;
   border-radius: 6px;
   background: #f7f0de;
@@ -73,4 +73,9 @@ text {
 @media (width < 900px) {
   .head { r: 7.5px; }
   text { font-size: 7.5px; }
+}
+
+/* On a phone's side, the tap buttons are where the titles would be. */
+@media (width >= 560px) and (height < 500px) {
+  .bar-title { translate: 0 24px; }
 }

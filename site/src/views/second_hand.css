@@ -12,7 +12,7 @@ button.link { margin-inline-start: auto; color: var(--brass); font-size: 0.8rem;
 .footnote { height: 16px; margin-top: -4px; font-size: 0.75rem; line-height: 16px; white-space: nowrap; }
 .footnote strong { color: var(--brass); }
 
-.tile { flex: 1 1 38%; align-content: center; gap: 5px; min-width: min-content; }
+.tile { flex: 1 1 38%; grid-template-columns: 1fr; align-content: center; gap: 5px; min-width: min-content; }
 .tile strong { white-space: nowrap; }
 .tile .notes { gap: 3px; }
 .tile .notes > span { background: var(--hand); color: #fffdf6; font-weight: 600; }
@@ -23,3 +23,8 @@ button.link { margin-inline-start: auto; color: var(--brass); font-size: 0.8rem;
 
 /* With room to spare, the notes are the shape of cards. */
 .partners:not(:has(> :nth-child(3))) .notes > span { padding-block: 5px; }
+
+@media (width < 700px) or (height < 500px) {
+  .partners { min-height: 60px; }
+  .footnote { margin-top: 0; }
+}

@@ -12,6 +12,7 @@
 .strip > div { display: flex; min-width: 100%; height: 100%; }
 
 button {
+  container-type: inline-size;
   position: relative;
   display: block;
   flex: 0 0 var(--pass-width);
@@ -21,16 +22,22 @@ button {
   border-radius: 0;
   box-shadow: inset -1px 0 #fff3;
   color: var(--ivory);
-  font-size: 10.5px;
   line-height: 1.15;
   text-align: center;
   cursor: pointer;
 }
 
+span { display: block; font-size: clamp(10.5px, 7cqw, 13px); }
 .whole > button { flex-grow: 1; }
 button.later { color: var(--soft); }
 button:hover, button[aria-current="true"] { background: #fff2; }
 button[aria-current="true"] b { color: var(--brass); }
 button:focus-visible { outline-offset: -2px; }
 
-i { position: absolute; inset-block: 0; width: 3px; background: var(--brass); }
+/* The mark is faint where it crosses the words. */
+i {
+  position: absolute;
+  inset-block: 0;
+  width: 3px;
+  background: linear-gradient(var(--brass) 25%, #e2b95b44 0 75%, var(--brass) 0);
+}

@@ -63,8 +63,7 @@ pub view Strip() {
           aria-current={pass == @current}
           on.click={go_to(pass)}
         >
-          <b>"Pass {pass + 1}"</b>
-          " {title}"
+          <span><b>"Pass {pass + 1}"</b> " {title}"</span>
           if pass == @current { <i style.left="{@percent}%"></i> }
         </button>
       }

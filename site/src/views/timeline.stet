@@ -25,12 +25,13 @@ pub view Timeline() {
   </section>
 }
 
-view TapButtons() {
-  <div class="taps">
+// A phone's timeline is below its screen, so it shows these on the roll instead.
+pub view TapButtons(is_on_roll: Bool = false) {
+  <div class="taps" class.on-roll={is_on_roll}>
     <StepButton stride={:tap_back} label="Back a tap" keys="Backspace">
       <Icon name={icons.chevron_left}/>
     </StepButton>
-    <p class="place">"Tap {playback.place} of {session.piece.chords.size}"</p>
+    <p class="place">"Tap {playback.place} " <span>"of {session.piece.chords.size}"</span></p>
     <StepButton stride={:tap_forward} label="Forward a tap" keys="Shift+Backspace">
       <Icon name={icons.chevron_right}/>
     </StepButton>
