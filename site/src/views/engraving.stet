@@ -9,7 +9,7 @@ const pixels_a_second = 75.0
 const drawn_milliseconds = 30_000
 
 // At an earlier place, half of the roll shows what comes after.
-const later_milliseconds = 10_000
+pub const later_milliseconds = 10_000
 
 // Note heads that are fewer semitones apart than this would overlap, so they go side by side.
 const head_semitones = 4
@@ -41,11 +41,11 @@ pub fn heads(pitches: [Pitch]) -> List<Head> {
 // A thread joins the chords of one pass. `from` is the time and the last pitch of the one before.
 pub data Mark { key number: Int, chord: Chord, from: (Int, Pitch)? }
 
-// The chords that may still be in sight at this time.
+// The chords that may be in sight when this time is at the roll's right edge.
 pub fn marks(chords: [Chord], time: Int) -> List<Mark> {
   var found = List<Mark>(), latest = Map<Hand, (Int, Pitch)>()
   first = chords.partition_point(chord => chord.start < time - drawn_milliseconds)
-  end = chords.partition_point(chord => chord.start <= time + later_milliseconds)
+  end = chords.partition_point(chord => chord.start <= time)
   for number in first..end {
     chord = chords[number]
     hand = chord.handful.hand

@@ -9,7 +9,7 @@ import ./surface { Surface }
 
 pub view Roll(piece: Piece, playhead: Int, children: view()) {
   live marks = if playback.shows_earlier_place {
-    engraving.marks(session.piece.chords, playhead)
+    engraving.marks(session.piece.chords, playhead + engraving.later_milliseconds)
   } else {
     engraving.marks(piece.chords, piece.time)
   }
@@ -68,6 +68,8 @@ view Thread(mark: Mark, is_later: Bool) {
 }
 
 view Sounded(chord: Chord, until: Int, is_later: Bool) {
+  // A chord that a step brings into sight isn't being struck.
+  var has_ripples = not playback.shows_earlier_place
   live x = across(chord.start)
 
   <g
@@ -78,14 +80,16 @@ view Sounded(chord: Chord, until: Int, is_later: Bool) {
     for sounded in chord.pitches {
       <line class="tail" x1={@x} x2={across(until)} y1="{down(sounded)}%" y2="{down(sounded)}%"/>
     }
-    <Heads pitches={chord.pitches} x={@x}/>
+    <Heads pitches={chord.pitches} x={@x} has_ripples={@has_ripples}/>
   </g>
 }
 
-view Heads(pitches: List<Pitch>, x: F64) {
+view Heads(pitches: List<Pitch>, x: F64, has_ripples: Bool = false) {
   for head in engraving.heads(pitches) {
     y = down(head.pitch)
-    <circle class="ripple" cx={x + head.offset} cy="{y}%" r="9.5"/>
+    if has_ripples {
+      <circle class="ripple" cx={x + head.offset} cy="{y}%" r="9.5"/>
+    }
     <circle class="head" cx={x + head.offset} cy="{y}%" r="9.5"/>
     <text x={x + head.offset} y="{y}%">{note.name(pitch.note_of(head.pitch))}</text>
   }
