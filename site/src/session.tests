@@ -1,3 +1,4 @@
+import random
 import test_tabs { BrowserTab, css, open_tab, wait }
 import ./audio/speaker { Speaker }
 import ./helpers { Silence, berg, cards, deal, eight_taps, heard, place, play, schoenberg }
@@ -221,4 +222,23 @@ test "a shuffle at an earlier place keeps the whole piece for Undo" {
   expect place(tab) == "Tap 0 of 0"
   tab.click("Undo")
   expect place(tab) == "Tap 8 of 8"
+}
+
+test "no mix of steps, listening and tried choices changes the piece" {
+  set_time_limit(120s)
+  var generator = random.new(each(1, 2))
+  keys = "backspace backspace shift+backspace [ ] shift+l right shift+p".words().list()
+  tab = open()
+  file = midi_file(tab)
+  for _ in 0..40 {
+    key = keys[generator.below(keys.size)]
+
+    // At the end, a choice is made and not just tried.
+    if key is "right" | "shift+p" and place(tab) == "Tap 8 of 8" { continue }
+    tab.press(key)
+    wait(Duration.from_ms(generator.below(1200)))
+    expect tab.address() == eight_taps
+  }
+
+  expect midi_file(tab) == file and not heard().is_empty()
 }

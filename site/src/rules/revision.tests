@@ -64,3 +64,24 @@ test "a cut at any place leaves what a player had just before the next tap" (
     expect link.read(link.write(kept)) == kept
   }
 }
+
+test "a pass stride goes to the nearest place where no card of a pass is dealt, or to the end" (
+  steps: List<Step>,
+) {
+  var whole = Piece(deck.shuffled(1)), starts = List<Int>()
+  for step in steps + steps + steps + steps {
+    if step.move is :press(_) and whole.game.round.heard.is_empty() {
+      starts.push(whole.chords.size)
+    }
+
+    whole.apply(step)
+  }
+
+  end = whole.chords.size
+  for place in 0..=end {
+    expect place_after(:pass_back, place, whole.chords)
+      == (starts.last_where(it => it < place) else 0)
+    expect place_after(:pass_forward, place, whole.chords)
+      == (starts.first_where(it => it > place) else end)
+  }
+}
