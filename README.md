@@ -47,10 +47,11 @@ It's written in Stet, whose pages are experimental. It has only been tried in Ch
 - A step key steps once however long it's held, as the other shortcuts do.
 - A phone shows the cards, every key, the four offers and the two tap buttons together, from 320×640 upright and 640×360 on its side, with each key at least 28 pixels each way. An offer there shows just its first three notes. The partners, the strip and its other buttons are further down, and so is the dial, which an upright phone leaves out.
 - A notice covers no button, switch, key or tile, and moves none. It lies on the cards, or beside the title in a wide window, and scrolls with them. Only the newest three show, and none while a dialog is open.
+- On a phone, the tap buttons are on the roll: at its left when upright, and along its top when on its side.
 - A chord's names may overlap on a phone's roll.
-- The recording cuts a silence to two seconds, and a wait with a key held to eight. Listening, saving and copying a link let go of any held keys.
+- The recording cuts a silence to two seconds, and a wait with a key held to eight. Moving, listening, saving and copying a link let go of any held keys.
 - The address changes at most every 0.4 seconds while someone plays, since browsers limit that. So leaving at once can lose that much.
-- As with any page, going Back and then starting a new piece drops the ones that Forward led to. A damaged link is replaced by the address of the piece on show.
+- As with any page, going Back and then starting a new piece or a new take drops the ones that Forward led to. A damaged link is replaced by the address of the piece on show.
 
 ## What's proved
 
@@ -66,7 +67,9 @@ These hold for every deck and every sequence of moves. The claims are in site/sr
 - A pinned deck is the one that its tile had when it was picked, and it's laid out next whatever is dealt meanwhile. That an old link's picks are read as pins is only tested.
 - A partner is offered only if its first six notes share none with the main deck's first six. Every kind that has such a deck is offered once, and there's always at least one.
 - The second hand gets the very deck that's offered for the kind that was picked. It joins, changes or leaves at once if it hasn't played and the main hand isn't past its sixth card, and otherwise at the next pass. That kind is still on offer whichever deck the main hand goes on to.
-- Each press records one chord, of just the notes that it dealt, in the octave that was pressed or spread upward from there. Its pitches and its start never change afterward, and it ends just when its own key is lifted or pressed again.
+- Each press records one chord, of just the notes that it dealt, in the octave that was pressed or spread upward from there. Unless a revision drops it, its pitches and its start never change afterward, and it ends just when its own key is lifted or pressed again.
+- Cutting a piece at an earlier place leaves a piece that could have been played straight through, so all of the above holds across the join. It has just the taps before the place, with their notes, octaves and starts. Its decks, pick, partner and Spread chords are what the steps before the next tap made them. Each chord that was held then ends when that tap began, and the cut's wait brings a new tap to that very moment.
+- A step of one tap goes one tap, and no step leaves the piece. Where a step of a pass lands is only tested.
 - Shuffling, dealing, voicing a chord and finding offers and partners never panic.
 - A press that the page records sends the speaker the piece's newest chord, once. Nothing but a recorded or replayed press strikes a note. These claims are in session, audio/speaker and app, and rest on Stet's experimental model of a page.
 
@@ -75,21 +78,23 @@ The proofs begin at a move, such as a press of one key, and end at the lists tha
 ## What's only tested
 
 - That a pointer, a finger or the keyboard makes the move that it should, and that the cards, tiles, dial and roll show what the rules give them, with the right words beside them. So are timing, playback, Undo, Back and keeping the piece in the address.
+- That moving, listening and trying choices leave the piece alone, that moving is silent, and that the page plays on from the cut, with its wait. So are the strip, the faint notes and where Listen begins.
+- That a piece of 10,000 taps stays quick. test/long_piece.mjs times its steps and keys in Chromium, at four taps a second. The roll takes longer to draw if there are many more than that.
 - The sound. test/sound.mjs plays the built page in Chromium and renders its audio into memory. It finds the dealt pitches there and no others, for all 60 pitches and each size of handful, and checks the damping, the level, the echo and the order in which a chord is rolled. It can't tell a note from an overtone of a lower one. Nobody has judged the tone by ear.
 - That no text runs out of its place, at nine window sizes from 320 pixels wide, in the test machine's fonts. The dialogs, the dial and the roll's notes are tried at three, and nothing checks whether one note covers another.
-- That the cards, keys and offers fit a phone, at seven sizes, and that notices cover no control, at eleven. A browser without CSS anchor positioning gets its notices at a fixed place, which isn't tested.
+- That the cards, keys, offers and tap buttons fit a phone, at seven sizes, that the step buttons stay still, at seven, and that notices cover no control, at eleven. A browser without CSS anchor positioning gets its notices at a fixed place, which isn't tested.
 - That a link reads back as the same piece, and that an old link keeps its meaning. Sixty long ones are checked against what they played before picks followed their tiles.
 - That a MIDI file holds every note, at the time and for the length that it was played.
 
-It isn't proved that the rest of the page never panics. Sums of times, and a few indexes and conversions in the views, links and MIDI files, are checked as it runs.
+It isn't proved that the rest of the page never panics. Sums of times, and a few indexes and conversions in the views, cuts, links and MIDI files, are checked as it runs.
 
 ## The code
 
 | In site/src | |
 |-|-|
-| rules/ | Plain values and functions. Read deck, pass, round, game and piece, in that order |
+| rules/ | Plain values and functions. Read deck, pass, round, game, piece and revision, in that order |
 | audio/ | The piano's samples, and the Web Audio that plays them |
 | session, playback, keyboard, address | The page's state |
 | views/ | What's drawn, each with its own styles |
 
-It uses Stet's look, icons, dialog, toasts, tooltips, shortcuts and extra/sortable. The keys that play notes don't go through widgets/shortcuts, which reports no release and goes by a key's letter instead of its place.
+It uses Stet's look, icons, dialog, toasts, tooltips, shortcuts and extra/sortable. The keys that play notes don't go through widgets/shortcuts, which reports no release and goes by a key's letter instead of its place. The strip draws only the passes near those in view by itself, since a loop's `row_height` is for lists that run down the page. Undo doesn't use extra/undo, since old takes are kept in the browser's history.

@@ -38,6 +38,17 @@ test "the browser's own shortcuts deal nothing, and nor do keys in a dialog" {
   expect heard().is_empty() and not tab.is_visible("Add a second hand")
 }
 
+test "How to play explains revising and lists its keys, which don't step behind the dialog" {
+  tab = open_tab(berg)
+  for key in ["h", "?", "backspace", "["] { tab.press(key) }
+  for words in ["Play it again", "End here", "Back a tap", "Forward a pass"] {
+    expect tab.has_text(css("dialog"), words)
+  }
+
+  tab.click("Close")
+  expect helpers.place(tab) == "Tap 1 of 1"
+}
+
 test "the arrows go through the offers, and do nothing before there are any" {
   tab = open_tab(berg)
   for key in ["right", "p", "p"] { tab.press(key) }

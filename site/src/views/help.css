@@ -10,3 +10,9 @@ h2 { margin: 0; font-size: 1.5rem; }
 
 h3 { margin: 0 0 4px; color: var(--brass); font-size: 1.1rem; }
 p { margin: 0; }
+
+/* A third column keeps it all on a laptop's screen. */
+@media (width >= 1040px) {
+  .help { width: min(72rem, 100vw - 24px); }
+  .topics > :global(dl) { grid-area: 2 / 3 / 4; }
+}

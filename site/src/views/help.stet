@@ -35,6 +35,18 @@ pub view Help() {
           "The hands finish each half together: if one gets there first, its keys play the other's "
           "cards until both are level."
         </Topic>
+        <Topic title="Go back">
+          "The arrow buttons step through your piece a tap or a pass at a time, and pressing a pass "
+          "on the strip goes to its start. Later notes turn faint. You can try another pick, partner "
+          "or Spread chords there, which is forgotten when you move or listen. Listen begins with "
+          "the next tap, and a step stops it: hear a slip, step back, and you're just before it."
+        </Topic>
+        <Topic title="Play it again">
+          "A tap at an earlier place replaces all that came after, and falls exactly when the old "
+          "tap did, however long you think. End here drops the same without playing. Either ends a "
+          "chord that was still held. If more than one tap is dropped, Undo or the browser's Back "
+          "returns to the old take."
+        </Topic>
         <Topic title="Keep it">
           "All that you play is recorded, with long silences cut to two seconds. The page's address "
           "holds the whole piece, so bookmark it or send it to a friend. After a shuffle, Back "
