@@ -33,7 +33,8 @@ svg { overflow: visible; pointer-events: none; }
 /* At an earlier place they appear in the middle, so that the later ones can be seen. */
 .earlier .paper > svg { width: 50%; }
 .join { stroke: var(--brass); stroke-width: 3; }
-.chord.later, .bar.later, .bar-title.later { opacity: 0.3; }
+.chord.later, .bar.later { opacity: 0.3; }
+.bar-title.later { fill-opacity: 0.4; }
 .thread.later { opacity: 0.15; }
 
 .bar { stroke: #776944; stroke-width: 1; }

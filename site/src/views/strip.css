@@ -27,7 +27,7 @@ button {
   cursor: pointer;
 }
 
-span { display: block; font-size: clamp(10.5px, 7cqw, 13px); }
+span { display: block; font-size: clamp(10.5px, 7cqw, 13px); text-wrap: balance; }
 .whole > button { flex-grow: 1; }
 button.later { color: var(--soft); }
 button:hover, button[aria-current="true"] { background: #fff2; }
