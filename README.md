@@ -15,6 +15,7 @@ It's written in Stet, whose pages are experimental. It has only been tried in Ch
 
 - **Deal** by tapping the keys. Higher is a higher octave, and further right is a bigger handful: 1, 2, 3, 4 or 6 cards. Hold a key to let it ring, or slide for a run. The paper roll and the cards deal single cards, and the computer's keyboard works too, with Shift for one octave of each hand when there are two. **Show me** plays a short study on your deck.
 - **Change decks** near the end of a pass, when four are offered: the original shifted, flipped, reversed, and both flipped and reversed. Pick one and play on, and it will begin where the pass ends.
+- **Raise the deck** or **Lower the deck** by a semitone, with the two buttons by its name or the up and down arrow keys. That works **only before a pass's first card**, and not during Listen. The deck keeps its kind and its tune, B goes up to C, and a partner changes to match. It takes back any pick, and while decks are offered, a tile or "Keep the same deck" replaces the moved deck. Otherwise that comes round again. It's silent, isn't a tap and takes none of the piece's time.
 - **Add a second hand** by picking a partner deck.
 - **Shuffle** for a new deck, or **Arrange** one by hand or from a composer's row. Either starts a new piece. If the old one was played or arranged, or came by a link, there's an Undo, and the browser's Back returns to it later.
 - **Listen** to what you've played, or save it as MIDI. The page's address holds the whole piece, so a reload keeps it and a link shares it.
@@ -22,15 +23,17 @@ It's written in Stet, whose pages are experimental. It has only been tried in Ch
 ## Revising
 
 - **Go back** a tap with Backspace, and forward with Shift+Backspace. [ and ] step a pass, and each of the four has a button. The strip names every pass, and pressing one goes to its start. The place is counted in taps, as in "Tap 4 of 8", and is at the end after you play or open a link.
-- **At an earlier place,** the page is as it was just before the next tap, and the roll has the later notes faint. You can try another pick, partner or Spread chords there, which is forgotten when you move or listen. Moving is silent and lets go of held keys. The address, Copy link and the MIDI file still hold the whole piece.
+- **At an earlier place,** the page is as it was just before the next tap, and the roll has the later notes faint. You can try another pick, partner or Spread chords there, or raise or lower the deck, which is forgotten when you step or listen. Moving is silent and lets go of held keys. The address, Copy link and the MIDI file still hold the whole piece.
 - **Listen** begins at once with the next tap, or from the top if you're at the end, and leaves you at the place. A tap stops it and deals at the place. A step stops it and counts from the last tap heard, so Backspace goes to just before a slip.
 - **Play it again.** A tap at an earlier place drops all later taps and choices, and falls exactly when the tap that it replaces did. **End here** drops the same without playing. Either way, a chord that was still held when the first dropped tap began ends then.
 - **Undo** is offered if more than one tap was dropped, and the browser's Back returns to the old take. Dropping one gives neither. Old links can be revised too, and their pinned picks stay pinned.
 
 ## Choices that the brief left open
 
+- **The deck can't be raised or lowered once either hand has dealt a card of the pass.** The buttons are greyed until the next pass is laid out, and their keys do nothing, so a pick stays. Moving the cards that are left would always repeat a note and leave one out, and the brief says that every pass has each note once. To move a pass that has begun, go back to its start with [.
+- A deck that's raised or lowered marks no tile, even one that shows the same deck. Before the first pass there's no "Keep the same deck", since nothing is offered. "Show me" and Arrange still begin from the original.
 - Offers open at the main hand's ninth card, and close at the next pass's first. They're renewed at each tap, so they always begin with notes that were really just heard, from either hand.
-- A pick chooses a kind of deck. Its tile stays marked as its notes are renewed, and the next deck is the one that it shows after the pass's last card, from either hand. A pick is good for one change of deck. With none, no tile is marked and the same deck comes round again.
+- A pick chooses a kind of deck. Its tile stays marked as its notes are renewed, and the next deck is the one that it shows after the pass's last card, from either hand. A pick is good for one change of deck. With none, no tile is marked and the same deck comes round again, unless it's then raised or lowered.
 - A link from before picks followed their tiles keeps its music. A pick in it is pinned to the deck that its tile showed then, until it's replaced or taken back, and the tile is marked only while it shows that deck.
 - "Begin with the notes just heard" means that a deck's first one, two or three notes are the last one, two or three heard, in any order. The new pass still plays all twelve. An offer can be the original, or the deck that's in play, if that fits best.
 - A handful never runs on into the next pass, so the last may be short. With two hands, it doesn't run on past the sixth card either.
@@ -44,9 +47,10 @@ It's written in Stet, whose pages are experimental. It has only been tried in Ch
 - "End here" keeps any choices that were being tried, since they're on show, and the wait before the next tap is counted from when it's pressed. It can't be pressed during Listen.
 - During Listen, the place on show follows the music. A step during "Show me" just stops it.
 - The strip has the pass that's laid out at the piece's end, even if none of it is dealt. It shows the piece's own decks, and not one that's being tried. It scrolls when the passes don't fit.
-- A step key steps once however long it's held, as the other shortcuts do.
+- A step key steps once however long it's held, and an arrow key moves the deck once, as the other shortcuts do. The up and down arrows don't scroll the page, except in a dialog.
 - A phone shows the cards, every key, the four offers and the two tap buttons together, from 320×640 upright and 640×360 on its side, with each key at least 28 pixels each way. An offer there shows just its first three notes. The partners, the strip and its other buttons are further down, and so is the dial, which an upright phone leaves out.
 - A notice covers no button, switch, key or tile, and moves none. It lies on the cards, or beside the title in a wide window, and scrolls with them. Only the newest three show, and none while a dialog is open.
+- On a phone, the buttons that raise and lower the deck are further down, since notices lie on the deck's name: above the strip when upright, and beside the dial when on its side.
 - On a phone, the tap buttons are on the roll: at its left when upright, and along its top when on its side.
 - A chord's names may overlap on a phone's roll.
 - The recording cuts a silence to two seconds, and a wait with a key held to eight. Moving, listening, saving and copying a link let go of any held keys.
