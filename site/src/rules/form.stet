@@ -29,6 +29,13 @@ pub type Shift = Int where 0 <= it < 12
 
 pub data Form { kind: Kind = :shifted, shift: Shift = 0 }
 
+pub type Direction = up | down
+
+// The same kind of deck, a semitone away.
+pub fn Form.moved(self, direction: Direction) -> Form {
+  Form { ..self, shift: (@shift + if direction == :up { 1 } else { -1 }).floor_mod(12) }
+}
+
 pub fn Form.title(self) -> Text {
   if @shift > 0 { return "{@kind.title}, up {@shift}" }
   if @kind == :shifted { "Original" } else { @kind.title }
@@ -37,3 +44,5 @@ pub fn Form.title(self) -> Text {
 expect Form {}.title() == "Original"
 expect Form { kind: :reversed }.title() == "Reversed"
 expect Form { kind: :flipped, shift: 5 }.title() == "Flipped, up 5"
+expect Form { kind: :flipped, shift: 11 }.moved(:up).title() == "Flipped"
+expect Form {}.moved(:down).title() == "Shifted, up 11"

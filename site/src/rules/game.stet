@@ -2,7 +2,7 @@
 must not panic
 
 import ./deck { Deck }
-import ./form { Form, Kind }
+import ./form { Direction, Form, Kind }
 import ./note { Note }
 import ./offers { Offer }
 import ./partners { Partner }
@@ -13,8 +13,9 @@ import ./round { Count, Hand, Handful, Round }
 pub const offers_open_at = 9
 
 // A player picks a tile, and gets whichever deck that shows when the pass ends. Old links pinned
-// the deck that it showed at the time.
-pub type Pick = tile(Kind) | pinned(Form)
+// the deck that it showed at the time. Raising or lowering the deck puts the `moved` one in place
+// of either.
+pub type Pick = tile(Kind) | pinned(Form) | moved(Form)
 
 // The next round is laid out as soon as one is complete, so there's always a card to deal.
 // `pick` lasts until the first card of the round that it's for. `partner` is how the second hand's
@@ -122,7 +123,7 @@ fn form_after(round: Round, pick: Pick?, original: Deck) -> Form {
   match pick {
     none => round.main.form
     some(:tile(kind)) => offers.best_of_kind(kind, round.heard, original).form
-    some(:pinned(form)) => form
+    some(:pinned(form)) | some(:moved(form)) => form
   }
 }
 
@@ -185,6 +186,7 @@ pub fn Game.offers(self) -> List<Offer> {
 pub fn Game.next(self) -> Form {
   claim if @pick is none { result == @latest().main.form }
   claim if @pick is some(:pinned(form)) { result == form }
+  claim if @pick is some(:moved(form)) { result == form }
   claim every offer in @offers() {
     if @pick == Pick.tile(offer.form.kind) { result == offer.form }
   }
@@ -192,17 +194,20 @@ pub fn Game.next(self) -> Form {
   form_after(@latest(), @pick, @original)
 }
 
-// The tile that shows the deck that's picked. A pinned deck may be on none.
+// The tile that shows the deck that's picked. A pinned deck may be on none, and a moved one marks
+// none.
 pub fn Game.marked(self) -> Kind? {
-  claim if @pick is none { result is none }
+  claim if @pick is none or @pick is some(:moved(_)) { result is none }
   claim if @pick is some(:tile(kind)) { result == kind }
   claim every offer in @offers() {
-    (result == offer.form.kind) == (@pick is not none and offer.form == @next())
+    is_picked = @pick is not none and @pick is not some(:moved(_))
+    (result == offer.form.kind) == (is_picked and offer.form == @next())
   }
 
   match try @pick {
     :tile(kind) => kind
     :pinned(form) => if @offers().any(offer => offer.form == form) { form.kind } else { none }
+    :moved(_) => none
   }
 }
 
@@ -257,6 +262,19 @@ pub proof fn picked_deck_joins(game: Game) {
 
   // The piece's last notes are its latest round's.
   prove game.finished == game.finished[..game.finished.size - 1] + [game.latest()]
+}
+
+// Once either hand has dealt, moving the cards that are left would bring a note back early.
+pub fn Game.can_move_deck(self) -> Bool { @round.heard.is_empty() }
+
+// Raises or lowers the main deck by a semitone, unless its pass has begun.
+pub fn Game.move_deck(edit self, direction: Direction) {
+  if not @can_move_deck() { return }
+  moved = @round.main.form.moved(direction)
+  proof partner_follows(@partner, @round.main.form, moved, @original)
+  pick: Pick? = if @is_between_rounds() { :moved(moved) } else { none }
+  @round = lay_out(moved, @partner, @original)
+  @pick = pick
 }
 
 // The partners on offer, which the page shows as tiles.

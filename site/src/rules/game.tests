@@ -64,7 +64,47 @@ test "a partner that doesn't exist can't be asked for" {
   expect game.partner == Kind.reversed and game.seated() == Kind.reversed
 }
 
-type Turn = deal(Hand, Count) | choose(Kind?) | pin(Kind) | invite(Kind?)
+test "a moved deck replaces a pick, marks no tile, and comes round again" {
+  var game = Game(berg())
+  deal_singly(edit game, 12)
+  game.choose(:flipped)
+  game.move_deck(:up)
+  game.move_deck(:down)
+  expect game.round.main.form == game.offers()[1].form and game.marked() is none
+  game.move_deck(:up)
+  for _ in 0..2 {
+    expect note.names(game.deal(:main, 3).notes) == "F♯ E♭ B"
+    deal_singly(edit game, 9)
+  }
+}
+
+test "the deck doesn't move once either hand has dealt, and a pick stays" {
+  var game = Game(berg())
+  game.invite(:reversed)
+  (first, direction) = (each(Hand.all), each(Direction.all))
+  for _ in 0..23 {
+    _ = game.deal(first, 1)
+    game.choose(:flipped)
+    before = copy game
+    game.move_deck(direction)
+    expect game == before
+  }
+}
+
+test "every kind of partner moves with the main deck" (seed: Int, directions: List<Direction>) {
+  webern = Deck.of([11, 10, 2, 3, 7, 6, 8, 4, 5, 0, 1, 9]) else panic("Webern's row is a deck")
+  var game = Game(each(webern, deck.shuffled(seed)))
+  game.invite(each(Kind.all))
+  for direction in directions {
+    before = copy game.round
+    game.move_deck(direction)
+    semitones = if direction == :up { 1 } else { 11 }
+    expect game.round.main.deck.notes == before.main.deck.notes.map(it => (it + semitones) % 12)
+    expect game.round.second?.form == before.second?.form.moved(direction)
+  }
+}
+
+type Turn = deal(Hand, Count) | choose(Kind?) | pin(Kind) | invite(Kind?) | move_deck(Direction)
 
 test "whatever is done, each twelve notes in a row are all twelve" (seed: Int, turns: List<Turn>) {
   var game = Game(deck.shuffled(seed)), heard = List<Note>()
@@ -76,6 +116,7 @@ test "whatever is done, each twelve notes in a row are all twelve" (seed: Int, t
       :choose(kind) => game.choose(kind)
       :pin(kind) => game.pin(kind)
       :invite(kind) => game.invite(kind)
+      :move_deck(direction) => game.move_deck(direction)
     }
   }
 
@@ -85,8 +126,12 @@ test "whatever is done, each twelve notes in a row are all twelve" (seed: Int, t
 // The model is a player who keeps a pick in mind, and makes it only between the passes.
 test "an early pick gives the deck that waiting would" (seed: Int, turns: List<Turn>) {
   var eager = Game(deck.shuffled(seed)), patient = Game(deck.shuffled(seed))
-  var in_mind: Kind? = none
+  var in_mind: Kind? = none, is_moved = false
   for turn in turns + turns + turns {
+    if turn is not :invite(_) {
+      is_moved = turn is :move_deck(_) and patient.round.heard.is_empty()
+    }
+
     match turn {
       :deal(hand, count) => { expect eager.deal(hand, count) == patient.deal(hand, count) }
       :choose(kind) => {
@@ -103,10 +148,14 @@ test "an early pick gives the deck that waiting would" (seed: Int, turns: List<T
         eager.invite(kind)
         patient.invite(kind)
       }
+      :move_deck(direction) => {
+        eager.move_deck(direction)
+        if is_moved { patient.move_deck(direction) }
+      }
     }
 
-    if patient.offers().is_empty() { in_mind = none }
-    if patient.is_between_rounds() { patient.choose(in_mind) }
+    if patient.offers().is_empty() or is_moved { in_mind = none }
+    if patient.is_between_rounds() and not is_moved { patient.choose(in_mind) }
     expect eager.round == patient.round and eager.marked() == in_mind
   }
 }

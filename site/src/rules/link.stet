@@ -3,7 +3,7 @@
 // them.
 import codec
 import ./deck { Deck }
-import ./form { Kind }
+import ./form { Direction, Kind }
 import ./note { Note }
 import ./piece { Key, Move, Piece, Step, Wait }
 import ./pitch { Voicing }
@@ -35,6 +35,7 @@ fn all_moves() -> List<Move> {
 
   for voicing in Voicing.all { found.push(:voice(voicing)) }
   for kind in Kind.all { found.push(:choose(kind)) }
+  for direction in Direction.all { found.push(:move_deck(direction)) }
 
   found
 }

@@ -41,6 +41,7 @@ test "every move keeps the number that it has in links" {
   expect moves[122..130] == kinds.flat_map(kind => [Move.pin(kind), Move.invite(kind)])
   expect moves[130..132] == [Move.voice(:close), Move.voice(:spread)]
   expect moves[132..136] == kinds.map(kind => Move.choose(kind))
+  expect moves[136..138] == [Move.move_deck(:up), Move.move_deck(:down)]
 }
 
 // A link names only the kind of deck that was picked. So where several decks would do, changing

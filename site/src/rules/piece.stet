@@ -1,7 +1,7 @@
 // A piece is a deck and the steps that were played on it. Its chords follow from those, so playing
 // the steps again gives the same music.
 import ./deck { Deck }
-import ./form { Form, Kind }
+import ./form { Direction, Form, Kind }
 import ./game { Game, Pick }
 import ./note { Note }
 import ./pitch { Octave, Pitch, Voicing }
@@ -13,7 +13,14 @@ pub data Key { hand: Hand, count: Count, octave: Octave }
 pub const counts: List<Count> = [1, 2, 3, 4, 6]
 
 // The page never makes a `pin`. That's what a pick meant in old links.
-pub type Move = press(Key) | lift(Key) | choose(Kind?) | pin(Kind) | invite(Kind?) | voice(Voicing)
+pub type Move =
+  | press(Key)
+  | lift(Key)
+  | choose(Kind?)
+  | pin(Kind)
+  | invite(Kind?)
+  | voice(Voicing)
+  | move_deck(Direction)
 
 // Times are in milliseconds. A note has died away by the end of the longest wait.
 pub const longest_wait = 8000
@@ -102,7 +109,9 @@ pub fn Piece.apply(edit self, step: Step) {
   claim @voicing == if step.move is :voice(voicing) { voicing } else { old @voicing }
 
   // A pick stays until it's replaced or taken back, or for a deck, until its pass begins.
-  claim if step.move is not :choose(_) and step.move is not :pin(_) {
+  claim if step.move is not :choose(_)
+      and step.move is not :pin(_)
+      and step.move is not :move_deck(_) {
     is_used_up = step.move is :press(_) and (old @game).is_between_rounds()
     is_renewed = step.move is :press(_) and @game.pick is some(:tile(_))
     @game.pick == (if is_used_up { none } else { old @game.pick })
@@ -151,6 +160,7 @@ pub fn Piece.apply(edit self, step: Step) {
     :pin(kind) => @game.pin(kind)
     :invite(partner) => @game.invite(partner)
     :voice(voicing) => @voicing = voicing
+    :move_deck(direction) => @game.move_deck(direction)
   }
 }
 
