@@ -1,5 +1,7 @@
-import test_tabs { BoundingBox, BrowserTab, css }
+import test_tabs { BoundingBox, BrowserTab, css, wait }
 import ./audio/speaker { Speaker }
+import ./rules/link
+import ./rules/midi
 import ./rules/piece { Key }
 import ./rules/pitch { Pitch }
 
@@ -28,6 +30,22 @@ pub fn deal(tab: BrowserTab, count: Int, octave: Int = 4, hand: Str = "Main") {
 // The names on the cards that match, such as "G B♭ D".
 pub fn cards(tab: BrowserTab, which: Str = "", hand: Str = "main") -> Text {
   tab.texts(css(".deck.{hand}-hand li{which}")).join(" ")
+}
+
+// Such as "Pass 1 Original 9 of 12 dealt", for each hand.
+pub fn headings(tab: BrowserTab) -> List<Text> { tab.texts(css(".deck h2")) }
+
+pub fn midi_file(tab: BrowserTab) -> List<u8> {
+  tab.click("Save as MIDI")
+  tab.downloads().last()?.body else panic("a file was saved")
+}
+
+// The chords in the address, such as "G4 B♭4 0-400". The MIDI file has to be of the same piece.
+pub fn saved(tab: BrowserTab) -> List<Text> {
+  wait(500ms)
+  kept = link.read(tab.address().cut('#').1 else "") else panic("the address holds a piece")
+  expect midi_file(tab) == midi.write(kept)
+  kept.chords.map(it => "{it.pitches.map(pitch.name).join(" ")} {it.start}-{it.end else -1}")
 }
 
 // Layout rounds, so half a pixel doesn't count.

@@ -1,7 +1,7 @@
 // Playing and giving commands from a computer's keyboard.
 import widgets/shortcuts { Command }
 import ./playback
-import ./rules/form { Kind }
+import ./rules/form { Direction, Kind }
 import ./rules/piece { Key }
 import ./rules/revision { Stride }
 import ./rules/typing
@@ -11,6 +11,7 @@ import ./views/help
 pub type Shortcut =
   | next_offer
   | previous_offer
+  | move_deck(Direction)
   | next_partner
   | step(Stride)
   | listen
@@ -20,6 +21,8 @@ pub type Shortcut =
 pub const commands: List<Command<Shortcut>> = [
   Command { id: :next_offer, label: "Pick the next offered deck", keys: "right" },
   Command { id: :previous_offer, label: "Pick the previous one", keys: "left" },
+  Command { id: :move_deck(:up), label: "Raise the deck", keys: "up" },
+  Command { id: :move_deck(:down), label: "Lower the deck", keys: "down" },
   Command { id: :next_partner, label: "Add, change or drop the partner", keys: "shift+p" },
   Command { id: :step(:tap_back), label: "Back a tap", keys: "backspace" },
   Command { id: :step(:tap_forward), label: "Forward a tap", keys: "shift+backspace" },
@@ -59,6 +62,7 @@ fn run(shortcut: Shortcut) {
   match shortcut {
     :next_offer => step_through_offers(1)
     :previous_offer => step_through_offers(-1)
+    :move_deck(direction) => session.move_deck(direction)
     :next_partner => step_through_partners()
     :step(stride) => playback.step(stride)
     :listen => playback.listen_or_stop()

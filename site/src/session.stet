@@ -5,7 +5,7 @@ import ./address
 import ./audio/speaker
 import ./playback
 import ./rules/deck { Deck }
-import ./rules/form { Kind }
+import ./rules/form { Direction, Kind }
 import ./rules/piece { Key, Move, Piece, Step, Wait, longest_wait }
 import ./rules/pitch { Voicing }
 import ./rules/revision { Cut }
@@ -26,6 +26,7 @@ pub var cut: Cut? = none
 // What the next tap or choice carries on from.
 pub live here = if @cut is some(cut) { cut.kept } else { @piece }
 pub live place = @here.chords.size
+pub live can_move_deck = @here.game.can_move_deck() and not playback.is_playing
 
 // How far the piece has got, in milliseconds.
 pub var playhead = 0
@@ -118,6 +119,10 @@ pub fn choose(kind: Kind?) { make_choice(:choose(kind)) }
 pub fn invite(partner: Kind?) { make_choice(:invite(partner)) }
 
 pub fn set_voicing(voicing: Voicing) { make_choice(:voice(voicing)) }
+
+pub fn move_deck(direction: Direction) {
+  if @can_move_deck { make_choice(:move_deck(direction)) }
+}
 
 // A choice makes no sound, so it takes up none of the piece's time.
 fn make_choice(move: Move) {

@@ -1,10 +1,10 @@
 import random
 import test_tabs { BrowserTab, css, open_tab, wait }
 import ./audio/speaker { Speaker }
-import ./helpers { Silence, berg, cards, deal, eight_taps, heard, place, play, schoenberg }
-import ./rules/link
-import ./rules/pitch
-import ./rules/midi
+import ./helpers {
+  Silence, berg, cards, deal, eight_taps, headings, heard, midi_file, place, play, saved,
+  schoenberg,
+}
 
 with test_tabs, Speaker = Silence {}
 
@@ -15,21 +15,6 @@ fn open(address: Str = eight_taps) -> BrowserTab {
 }
 
 fn back(tab: BrowserTab, taps: Int) { play(tab, "backspace ".repeat(taps)) }
-
-fn headings(tab: BrowserTab) -> List<Text> { tab.texts(css(".deck h2")) }
-
-fn midi_file(tab: BrowserTab) -> List<u8> {
-  tab.click("Save as MIDI")
-  tab.downloads().last()?.body else panic("a file was saved")
-}
-
-// The chords in the address, such as "G4 B♭4 0-400". The MIDI file has to be of the same piece.
-fn saved(tab: BrowserTab) -> List<Text> {
-  wait(500ms)
-  kept = link.read(tab.address().cut('#').1 else "") else panic("the address holds a piece")
-  expect midi_file(tab) == midi.write(kept)
-  kept.chords.map(it => "{it.pitches.map(pitch.name).join(" ")} {it.start}-{it.end else -1}")
-}
 
 const first_three: List<Text> = [
   "G4 B♭4 D4 F♯4 A4 C4 0-400",
@@ -227,14 +212,14 @@ test "a shuffle at an earlier place keeps the whole piece for Undo" {
 test "no mix of steps, listening and tried choices changes the piece" {
   set_time_limit(120s)
   var generator = random.new(each(1, 2))
-  keys = "backspace backspace shift+backspace [ ] shift+l right shift+p".words().list()
+  keys = "backspace backspace shift+backspace [ ] shift+l right shift+p up down".words().list()
   tab = open()
   file = midi_file(tab)
   for _ in 0..40 {
     key = keys[generator.below(keys.size)]
 
     // At the end, a choice is made and not just tried.
-    if key is "right" | "shift+p" and place(tab) == "Tap 8 of 8" { continue }
+    if key is "right" | "shift+p" | "up" | "down" and place(tab) == "Tap 8 of 8" { continue }
     tab.press(key)
     wait(Duration.from_ms(generator.below(1200)))
     expect tab.address() == eight_taps

@@ -1,4 +1,5 @@
 .decks {
+  position: relative;
   display: grid;
   gap: 6px;
   grid-auto-rows: minmax(0, 1fr);
@@ -18,6 +19,11 @@ h2 {
   align-items: baseline;
   gap: 0.7em;
   white-space: nowrap;
+}
+
+/* The buttons that raise and lower the deck come before its name, where that can't move them. */
+@media (width >= 700px) and (height >= 500px) {
+  .main-hand h2 { padding-inline-start: 78px; }
 }
 
 h2 span { font-weight: 400; }

@@ -5,9 +5,11 @@ import ../rules/pass { Pass }
 import ../rules/piece { Key, Piece }
 import ../rules/round { Hand }
 import ../session
+import ./deck_buttons { DeckButtons }
 
 pub view Decks(piece: Piece) {
   <section class="decks" aria-label="Decks">
+    <DeckButtons/>
     <Row hand={:main} pass={piece.game.round.main} piece={piece}>
       <strong>"Pass {piece.game.finished.size + 1}"</strong>
       <span>{piece.game.round.main.form.title()}</span>

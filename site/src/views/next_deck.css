@@ -4,6 +4,7 @@
 
 .chosen { margin-inline-start: auto; font-size: 0.8rem; }
 button.link { color: var(--brass); font-size: 0.8rem; }
+small + button.link { margin-inline-start: auto; }
 
 .offers { display: grid; grid-template-columns: repeat(4, minmax(0, 1fr)); gap: 8px; }
 
@@ -25,9 +26,9 @@ button.tile { animation: arrive 0.25s ease-out; }
 
 @keyframes arrive { from { opacity: 0; translate: 0 8px; } }
 
-/* Once a deck is picked, its name needs the room. */
+/* Once a deck is picked or moved, its name and the way back need the room. */
 @container (width < 880px) {
-  header:has(.chosen) .advice { display: none; }
+  header:has(.link) .advice { display: none; }
 }
 
 @media (width < 860px) or (height < 500px) {

@@ -19,7 +19,9 @@ pub view NextDeck(game: Game) {
         }
       </small>
       if game.pick is not none {
-        <span class="chosen">"Chosen: {game.next().title()}"</span>
+        if game.pick is not some(:moved(_)) {
+          <span class="chosen">"Chosen: {game.next().title()}"</span>
+        }
         <button class="link" on.click={session.choose(none)}>"Keep the same deck"</button>
       }
     </header>
