@@ -155,6 +155,7 @@ button.tile[aria-pressed="true"] { background: var(--hand); color: #fffdf6; box-
 /* On its side, it has the offers beside the cards, a pad at each end, and the dial further down. */
 @media (width >= 560px) and (height < 500px) {
   .piano {
+    position: relative;
     grid-template:
       "masthead masthead" auto
       "cards offers" 110px

@@ -182,6 +182,33 @@ test "the step buttons stay still as partners, picks and offers come and go" {
   }
 }
 
+test "the deck's buttons are big enough, stay still as its name changes, and are clear of all else" {
+  set_time_limit(120s)
+  screen = each(phones + other_phones[..1] + windows + [Screen { width: 560, height: 360 }])
+  tab = open_on(screen, webern)
+  play(tab, "h shift+s h shift+s")
+  tab.visit(music)
+  play(tab, "[ [")
+  buttons = css(".deck-buttons button")
+  places = tab.bounding_boxes(buttons)
+  expect places.size == 2 and places.all(box => box.width >= 28.0 and box.height >= 28.0)
+  others =
+    css("{controls}:not(.deck-buttons *), .deck li, .deck h2 > *, hgroup p, h1, .dial, .toast")
+
+  // One hand and then two go through the shortest name and the longest.
+  for keys in ["down", "up", "; ; left {"down ".repeat(5)}", "up", "shift+p", "down", "right up"] {
+    play(tab, keys)
+    expect tab.bounding_boxes(buttons) == places and tab.count(css(".toast")) > 0
+    expect not tab.bounding_boxes(others).any(other => places.any(box => box.overlaps(other)))
+    expect not tab.overflows_horizontally(css("html, .deck h2, .panel small"))
+    if phones.has(screen) { expect obstacles(tab, screen) == [] }
+  }
+
+  expect tab.texts(css(".deck h2 span"))[0] == "Shifted, up 11"
+  tab.tap("Raise the deck")
+  expect tab.texts(css(".deck h2 span"))[0] == "Original"
+}
+
 test "a laptop's window shows the whole page, with the timeline" {
   screen = each(Screen { width: 1280, height: 590 }, Screen { width: 1440, height: 760 })
   tab = open_on(screen, music, is_touched: false)

@@ -3,8 +3,10 @@ import icons { Icon }
 import ../rules/form { Direction }
 import ../session
 
-pub view DeckButtons() {
-  <div class="deck-buttons">
+// A phone's notices lie on the deck's name, so it shows these further down instead.
+pub view DeckButtons(is_further_down: Bool = false) {
+  <div class="deck-buttons" class.further-down={is_further_down}>
+    if is_further_down { <small>"Deck"</small> }
     <DeckButton direction={:up} label="Raise the deck" keys="↑">
       <Icon name={icons.arrow_up}/>
     </DeckButton>
@@ -20,7 +22,9 @@ view DeckButton(direction: Direction, label: Str, keys: Str, children: view()) {
     class="icon"
     aria-label={label}
     aria-disabled={not session.can_move_deck}
-    data-tip="{label} a semitone, before a pass's first card ({keys})"
+    data-tip={
+      if session.can_move_deck { "{label} ({keys})" } else { "{label} before a pass begins" }
+    }
     on.click={session.move_deck(direction)}
   >
     children()

@@ -3,6 +3,7 @@ import icons { Icon }
 import ../playback
 import ../rules/revision { Stride }
 import ../session
+import ./deck_buttons { DeckButtons }
 import ./strip { Strip }
 
 pub view Timeline() {
@@ -15,6 +16,7 @@ pub view Timeline() {
       <Icon name={icons.chevrons_right}/>
     </StepButton>
     <Strip/>
+    <DeckButtons is_further_down={true}/>
     <button
       class="end-here"
       disabled={session.cut is none or playback.is_playing}
