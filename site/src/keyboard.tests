@@ -49,6 +49,23 @@ test "How to play explains revising and lists its keys, which don't step behind 
   expect helpers.place(tab) == "Tap 1 of 1"
 }
 
+test "How to play explains raising and lowering, whose keys move no deck behind a dialog" {
+  tab = open_tab(berg)
+  for key in ["?", "up"] { tab.press(key) }
+  for words in ["Raise or lower the deck", "Raise the deck", "Lower the deck"] {
+    expect tab.has_text(css("dialog"), words)
+  }
+
+  tab.click("Close")
+  tab.click("Arrange")
+  tab.press("down")
+  tab.click("Cancel")
+  expect cards(tab).starts_with("G B♭ D")
+  tab.click("Spread chords")
+  tab.press("up")
+  expect cards(tab).starts_with("A♭ B E♭")
+}
+
 test "the arrows go through the offers, and do nothing before there are any" {
   tab = open_tab(berg)
   for key in ["right", "p", "p"] { tab.press(key) }

@@ -215,3 +215,12 @@ test "a laptop's window shows the whole page, with the timeline" {
   expect obstacles(tab, screen) == []
   expect tab.bounding_boxes(css(".timeline, .panel")).all(box => is_in_view(box, screen))
 }
+
+test "a laptop's window shows all of How to play" {
+  screen = each(Screen { width: 1040, height: 680 }, Screen { width: 1366, height: 650 })
+  tab = open_on(screen, berg, is_touched: false)
+  play(tab, "?")
+  dialog = tab.bounding_box(css("dialog"))
+  expect is_in_view(dialog, screen)
+  expect tab.bounding_boxes(css(".topics :is(p, kbd)")).all(box => is_inside(box, dialog))
+}

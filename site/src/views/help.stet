@@ -30,14 +30,18 @@ pub view Help() {
           "and play on: its notes follow yours until the pass ends. With no pick, the same deck "
           "comes round again."
         </Topic>
+        <Topic title="Raise or lower the deck">
+          "Before a pass's first card, the ↑ and ↓ buttons or keys move every card by a semitone, "
+          "and take back any pick. Once the pass has begun they're greyed, or a note would repeat."
+        </Topic>
         <Topic title="Add a second hand">
           "A partner deck begins with the six notes that are missing from the main deck's first six. "
           "The hands finish each half together: if one gets there first, its keys play the other's "
           "cards until both are level."
         </Topic>
         <Topic title="Go back">
-          "The arrow buttons step through your piece a tap or a pass at a time, and pressing a pass "
-          "on the strip goes to its start. Later notes turn faint. You can try another pick, partner "
+          "The ‹ and › buttons step through your piece a tap or a pass at a time, and pressing a pass "
+          "on the strip goes to its start. Later notes turn faint. You can try another deck, partner "
           "or Spread chords there, which is forgotten when you move or listen. Listen begins with "
           "the next tap, and a step stops it: hear a slip, step back, and you're just before it."
         </Topic>
