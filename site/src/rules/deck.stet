@@ -90,6 +90,16 @@ pub spec fn is_transformation(deck: Deck, original: Deck) -> Bool {
     or (every i in 0..11 { step(deck, i, i + 1) == step(original, 10 - i, 11 - i) })
 }
 
+// Whether each card is this many semitones above the one that it replaced, with C coming after B.
+pub spec fn is_moved_by(semitones: Int, deck: Deck, before: Deck) -> Bool {
+  every i in 0..12 { deck.notes[i] == (before.notes[i] + semitones).floor_mod(12) }
+}
+
+// Whether each card is as far from the next as it was.
+pub spec fn has_same_tune(deck: Deck, before: Deck) -> Bool {
+  every i in 0..11 { step(deck, i, i + 1) == step(before, i, i + 1) }
+}
+
 // The semitones up from the note at one position to the note at another.
 spec fn step(deck: Deck, from: Int, to: Int) -> Int {
   (deck.notes[to] - deck.notes[from]).floor_mod(12)

@@ -265,16 +265,37 @@ pub proof fn picked_deck_joins(game: Game) {
 }
 
 // Once either hand has dealt, moving the cards that are left would bring a note back early.
-pub fn Game.can_move_deck(self) -> Bool { @round.heard.is_empty() }
+pub fn Game.can_move_deck(self) -> Bool {
+  claim result == every hand: Hand { @round.played(hand).is_empty() }
+
+  @round.heard.is_empty()
+}
 
 // Raises or lowers the main deck by a semitone, unless its pass has begun.
 pub fn Game.move_deck(edit self, direction: Direction) {
+  claim every hand: Hand { @played(hand) == old @played(hand) }
+  claim @heard() == old @heard() and @finished == old @finished and @original == old @original
+  claim @partner == old @partner and @offers() == old @offers()
+  claim deck.has_same_tune(@round.main.deck, old @round.main.deck)
+  claim if old @can_move_deck() { @is_moved(direction, old self) } else { self == old self }
+
   if not @can_move_deck() { return }
   moved = @round.main.form.moved(direction)
   proof partner_follows(@partner, @round.main.form, moved, @original)
   pick: Pick? = if @is_between_rounds() { :moved(moved) } else { none }
   @round = lay_out(moved, @partner, @original)
   @pick = pick
+}
+
+// The cards are a semitone away in a deck of the same kind, no tile is marked, and the partner that
+// was picked has the deck that's now on its tile.
+pub spec fn Game.is_moved(self, direction: Direction, before: Game) -> Bool {
+  deck.is_moved_by(if direction == :up { 1 } else { -1 }, @round.main.deck, before.round.main.deck)
+    and @round.main.form.kind == before.round.main.form.kind
+    and @marked() is none
+    and @next() == @round.main.form
+    and @can_move_deck()
+    and seats_tile(@round, before.partner, @original)
 }
 
 // The partners on offer, which the page shows as tiles.

@@ -106,6 +106,14 @@ pub fn Piece.apply(edit self, step: Step) {
     }
   }
 
+  claim if step.move is :move_deck(direction) {
+    if (old @game).can_move_deck() {
+      @game.is_moved(direction, old @game)
+    } else {
+      @game == old @game
+    }
+  }
+
   claim @voicing == if step.move is :voice(voicing) { voicing } else { old @voicing }
 
   // A pick stays until it's replaced or taken back, or for a deck, until its pass begins.
