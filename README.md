@@ -23,7 +23,7 @@ It's written in Stet, whose pages are experimental. It has only been tried in Ch
 ## Revising
 
 - **Go back** a tap with Backspace, and forward with Shift+Backspace. [ and ] step a pass, and each of the four has a button. The strip names every pass, and pressing one goes to its start. The place is counted in taps, as in "Tap 4 of 8", and is at the end after you play or open a link.
-- **At an earlier place,** the page is as it was just before the next tap, and the roll has the later notes faint. You can try another pick, partner or Spread chords there, or raise or lower the deck, which is forgotten when you step or listen. Moving is silent and lets go of held keys. The address, Copy link and the MIDI file still hold the whole piece.
+- **At an earlier place,** the page is as it was just before the next tap, and the roll has the later notes faint. You can try another pick, partner or Spread chords there, or raise or lower the deck, which is forgotten when you step or listen. Stepping is silent and lets go of held keys. The address, Copy link and the MIDI file still hold the whole piece.
 - **Listen** begins at once with the next tap, or from the top if you're at the end, and leaves you at the place. A tap stops it and deals at the place. A step stops it and counts from the last tap heard, so Backspace goes to just before a slip.
 - **Play it again.** A tap at an earlier place drops all later taps and choices, and falls exactly when the tap that it replaces did. **End here** drops the same without playing. Either way, a chord that was still held when the first dropped tap began ends then.
 - **Undo** is offered if more than one tap was dropped, and the browser's Back returns to the old take. Dropping one gives neither. Old links can be revised too, and their pinned picks stay pinned.
@@ -53,7 +53,7 @@ It's written in Stet, whose pages are experimental. It has only been tried in Ch
 - On a phone, the buttons that raise and lower the deck are further down, since notices lie on the deck's name: above the strip when upright, and beside the dial when on its side.
 - On a phone, the tap buttons are on the roll: at its left when upright, and along its top when on its side.
 - A chord's names may overlap on a phone's roll.
-- The recording cuts a silence to two seconds, and a wait with a key held to eight. Moving, listening, saving and copying a link let go of any held keys.
+- The recording cuts a silence to two seconds, and a wait with a key held to eight. Stepping, listening, saving and copying a link let go of any held keys.
 - The address changes at most every 0.4 seconds while someone plays, since browsers limit that. So leaving at once can lose that much.
 - As with any page, going Back and then starting a new piece or a new take drops the ones that Forward led to. A damaged link is replaced by the address of the piece on show.
 
@@ -67,7 +67,8 @@ These hold for every deck and every sequence of moves. The claims are in site/sr
 - A tap deals from the hand that was asked if that hand has a card that it may play, and otherwise from the other. It deals as many cards as were asked for, or all that the hand may play if that's fewer, and never none.
 - Every offered deck is a true transformation of the original: it has the original's intervals, upright or inverted, forward or backward. So is every partner that's offered.
 - One deck of each kind is offered from the ninth card until the next pass begins. Each starts with the last one, two or three notes heard, and no deck of its kind starts with more of those three.
-- A picked tile stays marked until the pick is replaced or taken back, or its pass begins. The deck that's laid out is the one that this tile has after the last card, so it begins with the last one, two or three notes of the pass before. With no pick, no tile is marked and the same deck comes round again.
+- A picked tile stays marked until the pick is replaced or taken back, or its pass begins. The deck that's laid out is the one that this tile has after the last card, so it begins with the last one, two or three notes of the pass before. With no pick, no tile is marked and the same deck comes round again, unless it's then raised or lowered.
+- Before a pass's first card, raising or lowering moves every card of the main deck by exactly a semitone, so each is as far from the next as before. The deck keeps its kind, no tile is marked, and a partner gets the deck that's now on its tile. The original, the offers and all that was played stay as they were. Once either hand has dealt a card of the pass, it changes no deck or pick.
 - A pinned deck is the one that its tile had when it was picked, and it's laid out next whatever is dealt meanwhile. That an old link's picks are read as pins is only tested.
 - A partner is offered only if its first six notes share none with the main deck's first six. Every kind that has such a deck is offered once, and there's always at least one.
 - The second hand gets the very deck that's offered for the kind that was picked. It joins, changes or leaves at once if it hasn't played and the main hand isn't past its sixth card, and otherwise at the next pass. That kind is still on offer whichever deck the main hand goes on to.
@@ -82,11 +83,12 @@ The proofs begin at a move, such as a press of one key, and end at the lists tha
 ## What's only tested
 
 - That a pointer, a finger or the keyboard makes the move that it should, and that the cards, tiles, dial and roll show what the rules give them, with the right words beside them. So are timing, playback, Undo, Back and keeping the piece in the address.
-- That moving, listening and trying choices leave the piece alone, that moving is silent, and that the page plays on from the cut, with its wait. So are the strip, the faint notes and where Listen begins.
-- That a piece of 10,000 taps stays quick. test/long_piece.mjs times its steps and keys in Chromium, at four taps a second. The roll takes longer to draw if there are many more than that.
+- That stepping, listening and trying choices leave the piece alone, that stepping is silent, and that the page plays on from the cut, with its wait. So are the strip, the faint notes and where Listen begins.
+- That raising and lowering are greyed and do nothing during Listen, that the page gives them no time, and that a partner moves by the same semitone.
+- That a piece of 10,000 taps stays quick. test/long_piece.mjs times its steps, its keys and raising its deck in Chromium, at four taps a second. The roll takes longer to draw if there are many more than that.
 - The sound. test/sound.mjs plays the built page in Chromium and renders its audio into memory. It finds the dealt pitches there and no others, for all 60 pitches and each size of handful, and checks the damping, the level, the echo and the order in which a chord is rolled. It can't tell a note from an overtone of a lower one. Nobody has judged the tone by ear.
 - That no text runs out of its place, at nine window sizes from 320 pixels wide, in the test machine's fonts. The dialogs, the dial and the roll's notes are tried at three, and nothing checks whether one note covers another.
-- That the cards, keys, offers and tap buttons fit a phone, at seven sizes, that the step buttons stay still, at seven, and that notices cover no control, at eleven. A browser without CSS anchor positioning gets its notices at a fixed place, which isn't tested.
+- That the cards, keys, offers and tap buttons fit a phone, at seven sizes, that the step buttons stay still, at seven, that the deck's buttons do, at nine, that How to play fits a laptop, at two, and that notices cover no control, at eleven. A browser without CSS anchor positioning gets its notices at a fixed place, which isn't tested.
 - That a link reads back as the same piece, and that an old link keeps its meaning. Sixty long ones are checked against what they played before picks followed their tiles.
 - That a MIDI file holds every note, at the time and for the length that it was played.
 

@@ -73,6 +73,13 @@ test("the strip reaches the first pass, a middle one and the last", async () => 
   }
 })
 
+test("a raised deck shows within a fifth of a second", async () => {
+  const name = () => tab.run(() => document.querySelector(".deck h2 span").textContent)
+  const before = await name(), delay = await quickest("shown", "ArrowUp")
+  assert.notEqual(await name(), before)
+  assert.ok(delay < 200, `it took ${delay} ms`)
+})
+
 test("a key at the end sounds at once", async () => {
   const delay = await quickest("sounded", "h", "KeyH")
   assert.equal(await place(), "Tap 10006 of 10006")
