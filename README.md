@@ -59,26 +59,47 @@ It's written in Stet, whose pages are experimental. It has only been tried in Ch
 
 ## What's proved
 
-These hold for every deck and every sequence of moves. The claims are in site/src/rules, apart from the last.
+These rules hold for every deck, however it's played. They're proved of the code that decides the music. **That a finger or a key reaches that code, and that the page shows and sounds its answer, is only tested.** The claims are in site/src/rules, apart from those on sound.
 
-- A deck has each of the twelve notes exactly once, however it was shuffled, arranged, transformed or read from a link.
+The twelve notes:
+
+- A deck has each note exactly once, whether it was shuffled, arranged, transformed or read from a link.
 - Every completed pass, by either hand, has each note exactly once, in its deck's order.
 - Count off a whole piece's notes in twelves, from both hands together, and no twelve has a note twice.
-- A tap deals from the hand that was asked if that hand has a card that it may play, and otherwise from the other. It deals as many cards as were asked for, or all that the hand may play if that's fewer, and never none.
-- Every offered deck is a true transformation of the original: it has the original's intervals, upright or inverted, forward or backward. So is every partner that's offered.
-- One deck of each kind is offered from the ninth card until the next pass begins. Each starts with the last one, two or three notes heard, and no deck of its kind starts with more of those three.
-- A picked tile stays marked until the pick is replaced or taken back, or its pass begins. The deck that's laid out is the one that this tile has after the last card, so it begins with the last one, two or three notes of the pass before. With no pick, no tile is marked and the same deck comes round again, unless it's then raised or lowered.
-- Before a pass's first card, raising or lowering moves every card of the main deck by exactly a semitone, so each is as far from the next as before. The deck keeps its kind, no tile is marked, and a partner gets the deck that's now on its tile. The original, the offers and all that was played stay as they were. Once either hand has dealt a card of the pass, it changes no deck or pick.
-- A pinned deck is the one that its tile had when it was picked, and it's laid out next whatever is dealt meanwhile. That an old link's picks are read as pins is only tested.
-- A partner is offered only if its first six notes share none with the main deck's first six. Every kind that has such a deck is offered once, and there's always at least one.
-- The second hand gets the very deck that's offered for the kind that was picked. It joins, changes or leaves at once if it hasn't played and the main hand isn't past its sixth card, and otherwise at the next pass. That kind is still on offer whichever deck the main hand goes on to.
-- Each press records one chord, of just the notes that it dealt, in the octave that was pressed or spread upward from there. Unless a revision drops it, its pitches and its start never change afterward, and it ends just when its own key is lifted or pressed again.
-- Cutting a piece at an earlier place leaves a piece that could have been played straight through, so all of the above holds across the join. It has just the taps before the place, with their notes, octaves and starts. Its decks, pick, partner and Spread chords are what the steps before the next tap made them. Each chord that was held then ends when that tap began, and the cut's wait brings a new tap to that very moment.
-- A step of one tap goes one tap, and no step leaves the piece. Where a step of a pass lands is only tested.
-- Shuffling, dealing, voicing a chord and finding offers and partners never panic.
-- A press that the page records sends the speaker the piece's newest chord, once. Nothing but a recorded or replayed press strikes a note. These claims are in session, audio/speaker and app, and rest on Stet's experimental model of a page.
 
-The proofs begin at a move, such as a press of one key, and end at the lists that the views are given and the pitches that the speaker is sent. What's before and after those is only tested.
+Dealing:
+
+- A tap deals from the hand that was asked, or from the other if that hand has to wait. It deals as many cards as were asked for, or fewer if it reaches the end of the deck or, with two hands, the sixth card. It always deals at least one.
+- Each tap records one chord, of just the notes that it dealt, in the octave that was pressed or spread upward from there. The chord ends when its own key is let go or pressed again. Its notes and its start never change, unless a revision drops it.
+
+Changing decks:
+
+- Every offered deck and partner is a true transformation of the original. It has the same intervals, upright or flipped, forward or backward.
+- Four decks are offered, one of each kind, from the main hand's ninth card until the next pass begins.
+- Each offer begins with the last one, two or three notes heard, **in any order**. It begins with the last three if any deck of its kind does, or else with the last two if any does.
+- A picked tile stays marked until the pick is replaced or taken back, or its pass begins. The next deck is the one that this tile has after the pass's last card, so it too begins with the notes just heard.
+- With no pick, no tile is marked and the same deck comes round again, unless it's then raised or lowered.
+- A pinned pick, which only old links have, keeps the deck that its tile had when it was picked. That an old link's picks are read as pinned is only tested.
+- Before a pass's first card, raising or lowering moves every card of the main deck by exactly a semitone, so the tune is kept. The deck keeps its kind, no tile is marked, and a partner gets the deck that's now on its tile. The original, the offers and all that was played stay as they were.
+- Once either hand has dealt a card of the pass, raising or lowering changes nothing.
+
+The second hand:
+
+- A partner is offered only if its first six notes share none with the main deck's first six. Every kind that has such a deck is offered once, and there's always at least one.
+- The second hand joins, changes or leaves at once if it hasn't played in this pass and the main hand isn't past its sixth card. Otherwise it does so at the next pass.
+- It gets the deck that's on the picked tile **when its pass is laid out or it joins**. If the main deck changes, that tile is still offered, but its notes change to fit.
+
+Revising:
+
+- Dropping the taps after a place leaves a piece that could have been played straight through, so all of the above holds across the join.
+- The earlier taps keep their notes, octaves and starts. The decks, pick, partner and Spread chords are as they were just before the first dropped tap.
+- A chord that was still held ends when the first dropped tap began, and that's the time worked out for a new tap. That the other chords keep their lengths is only tested.
+- Back a tap and Forward a tap go exactly one tap, and no step goes past either end of the piece. Where a step of a pass lands is only tested.
+
+Sound and crashes:
+
+- Each tap sends its own chord to the synthesizer, once. Nothing sends it notes but a tap, Listen or Show me. That those last two send the right notes is only tested. These claims are in session, audio/speaker and app, and rest on Stet's experimental model of a page.
+- The rules for shuffling, dealing, placing a chord in its octave, and finding offers and partners never crash. That isn't proved of the rest of the page, such as recording, revising, links, MIDI files and drawing.
 
 ## What's only tested
 
@@ -92,7 +113,7 @@ The proofs begin at a move, such as a press of one key, and end at the lists tha
 - That a link reads back as the same piece, and that an old link keeps its meaning. Sixty long ones are checked against what they played before picks followed their tiles.
 - That a MIDI file holds every note, at the time and for the length that it was played.
 
-It isn't proved that the rest of the page never panics. Sums of times, and a few indexes and conversions in the views, cuts, links and MIDI files, are checked as it runs.
+Sums of times, and a few indexes and conversions in the views, cuts, links and MIDI files, are checked as the page runs.
 
 ## The code
 
