@@ -8,7 +8,7 @@ Two bugs, and none in the twelve-note rules.
 
 All of it was on the built page in Chromium. Touch was emulated, and nobody listened.
 
-- About 3,100 random actions by mouse and keyboard on 25 pieces, some on symmetric rows: taps, picks, partners, raising, steps, End here, Listen, reload and Back. The cards, tiles, strip, struck pitches and MIDI notes always matched a separate model of the rules.
+- About 3,400 random actions by mouse and keyboard on 25 pieces, some on symmetric rows: taps, picks, partners, raising, steps, End here, Listen, reload and Back. The cards, tiles, strip, struck pitches and MIDI notes always matched a separate model of the rules.
 - Keys held while the focus is lost or a dialog opens, Caps Lock, two fingers, and a notice that appears under a finger.
 - Back at 60 timings around a save, and after steady playing. Links that were cut short, damaged or had text after them.
 - Overlaps and cut-off names at 37 window sizes, with and without touch. Pieces of 10,000 and 50,000 taps.
