@@ -40,3 +40,42 @@ I saw each of these. They look deliberate or are named in README.md, but could h
 5. **The last 0.4 seconds can be lost.** Three quick taps and a reload at once kept one.
 6. **Listen is uneven in very dense music.** Six-note chords 80 ms apart came in bunches, from 1 to 250 ms apart, on a machine with no GPU. At four chords a second it was even.
 7. **The roll drops a note 30 seconds after it began,** even if it's still held under other taps.
+
+## 2027-01-09, second review, at 5df92de
+
+Two more bugs, both small, and again none in the twelve-note rules. The code is as it was for the first review, so I didn't repeat its cases.
+
+### What I tried
+
+All of it was on the built page in Chromium. Touch and keyboard layouts were emulated, and nobody listened. "The sample link" is the one in TICKET.md's case 5.
+
+- 200 links of random steps, with ones that the page never writes: pinned picks, five-card keys, stray releases and a hand that isn't there. Half were on symmetric rows. In their MIDI files, all 1,600 passes were true transformations, and no twelve had a note twice. A revision of each kept the earlier notes, and fell at the right time.
+- Playing to a metronome, on a new piece and after 10,000 taps. Seven minutes of steady playing, in which neither memory nor audio nodes piled up.
+- Two corners of every key of both pads, at three sizes. Arrange by mouse, finger and keyboard. The keyboard after the focused button has gone. A long strip after Undo and Back. An address with a query.
+- Double clicks, larger fonts, forced colors, 55 revisions in one tab, and leaving the page and coming back.
+
+### Bugs
+
+**1. The recording runs fast, by about a millisecond a tap, and the error adds up.**
+
+- Input: open `#7a269048b135`, and press H every 500 ms for two minutes, holding it for 150 ms.
+- Right: the 241st tap is at 120.0 seconds. No wait is long enough to be cut. README.md says that a MIDI file holds every note "at the time" that it was played, and TICKET.md that "a link plays back just what I played".
+- Seen: the address has it at 119.73 seconds, and Listen and the MIDI file take their times from the same steps. At five taps a second, 419.8 seconds of playing were recorded as 417.6, which is eleven taps early. All seven runs came out short.
+- Nobody would hear this in the piece alone. It shows when a take that was played to a click or a track is laid beside it.
+
+**2. With a larger font in the browser, a notice covers Shuffle, and can put Undo in its place.**
+
+- Input: set the browser's font size to 24 pixels ("Very large"), and open `#7a269048b135` at 1366×768. Press H, click the middle of Shuffle, and click there again a second later.
+- Right: a second new deck. README.md says "A notice covers no button", and that holds at the usual 16 pixels.
+- Seen: the notice hides all of Shuffle and a third of Arrange. The second click lands on Undo, and the old piece comes back.
+- At 20 pixels ("Large"), the notice covers 88% of Shuffle at 1280×720 and half of it at 1366×768, and the second click does nothing. It covers a third even at 1920×1080.
+
+### For the owner to decide
+
+1. **On a phone, the Undo for "End here" is off the screen.** Open the sample link at 390×664, go back to tap 3, scroll down until "End here" shows, and press it. Five taps go, and the notice appears above the top of the screen. An Undo lasts about ten seconds. It's the same at 320×640, 844×390 and 640×360. README.md does say that notices scroll with the cards.
+2. **A double click on a button that goes away deals a card.** At 1366×768, a double click on Arrange's Cancel or How to play's Close adds a tap to the piece. At tap 3 of the sample link, one on Cancel dropped five taps, with an Undo. One on "Show me" stops the study and records a tap, by mouse or by finger.
+3. **Back reaches only the last 50 pieces and takes,** which is Chromium's limit. After a shuffle and 55 revisions of two taps each, the piece from before the shuffle was gone from the tab's history. README.md and How to play promise Back without a limit.
+4. **In Arrange, a finger that drags a card at once doesn't move it.** It has to rest on the card first, though the dialog says only "Drag the cards". A quick drag to the right was taken as the browser's swipe back, and left the page.
+5. **Some keys fail on other keyboard layouts.** On a German one, [ is typed with AltGr or Option, and with Ctrl+Alt or Alt reported it doesn't step. On a Russian one, Shift+7 is "?", so that key of the second hand opens How to play.
+6. **Spread chords doesn't follow Listen, and isn't greyed during it.** It shows as off while spread chords play, and pressing it then changes the address.
+7. **A key that's held while the tab goes to another page is still down after Back,** and its chord goes on being recorded under later taps. I saw this only in a headless browser.
