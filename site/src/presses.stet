@@ -1,0 +1,1 @@
+// Presses on buttons, tiles and switches.

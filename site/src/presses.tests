@@ -1,0 +1,77 @@
+import test_tabs { BrowserTab, css, open_blank_tab, wait }
+import ./audio/speaker { Speaker }
+import ./helpers { Silence, berg, headings, heard, place }
+
+with test_tabs, Speaker = Silence {}
+
+fn open_touched(address: Str, width: Int = 1024, height: Int = 768) -> BrowserTab {
+  tab = open_blank_tab()
+  tab.add_touch_screen()
+  tab.visit(address)
+  tab.set_reduced_motion(true)
+  tab.set_frame_rate(2)
+  tab.resize(width, height)
+  tab
+}
+
+const six_cards = "Main hand: 6 cards, octave 4"
+const flipped = css(".offers .tile:nth-child(2)")
+
+// The first finger stays on the last chord of Berg's first pass.
+fn hold_last_chord(tab: BrowserTab) {
+  tab.tap(six_cards)
+  tab.finger_down(six_cards, 10.0, 10.0)
+}
+
+fn put_second_finger_on(tab: BrowserTab, target: Str) {
+  box = tab.bounding_box(target)
+  tab.finger_down(target, box.width / 2.0, box.height / 2.0, finger: 2)
+}
+
+fn tap_with_second_finger(tab: BrowserTab, target: Str) {
+  put_second_finger_on(tab, target)
+  tab.finger_up(finger: 2)
+}
+
+fn is_ringing(tab: BrowserTab) -> Bool { tab.count(css(".chord.held")) == 1 }
+
+test "a second finger picks a deck while the last chord rings" {
+  set_time_limit(120s)
+  (width, height) = each((390, 664), (844, 390), (1024, 768))
+  tab = open_touched(berg, width: width, height: height)
+  hold_last_chord(tab)
+  tap_with_second_finger(tab, flipped)
+  expect tab.attribute(flipped, "aria-pressed") == "true"
+  wait(1s)
+  expect is_ringing(tab) and Speaker.damp.calls.size == 1
+  tab.finger_up()
+  expect not is_ringing(tab)
+  tab.tap("Main hand: 3 cards, octave 4")
+  expect headings(tab) == ["Pass 2 Flipped, up 10 3 of 12 dealt"] and heard()[2..] == ["F4 D4 B♭4"]
+}
+
+test "a finger raises the deck, adds a hand, spreads chords and steps back, with or without a chord" {
+  set_time_limit(120s)
+  is_held = each(true, false)
+  tab = open_touched(berg)
+  hold_last_chord(tab)
+  if not is_held { tab.finger_up() }
+  tap_with_second_finger(tab, "Raise the deck")
+  expect headings(tab) == ["Pass 2 Shifted, up 1 0 of 12 dealt"]
+  tap_with_second_finger(tab, css(".partners .tile"))
+  expect tab.count(css(".pad")) == 2
+  tap_with_second_finger(tab, "Spread chords")
+  expect tab.is_checked("Spread chords") and is_ringing(tab) == is_held
+  tap_with_second_finger(tab, "Back a tap")
+  expect place(tab) == "Tap 1 of 2" and not is_ringing(tab) and heard().size == 2
+}
+
+test "a swipe up from an offer scrolls the page, and picks nothing" {
+  tab = open_touched(berg, width: 390, height: 664)
+  for _ in 0..2 { tab.tap(six_cards) }
+  top = tab.bounding_box(flipped).y
+  tab.finger_down(flipped, 30.0, 50.0)
+  tab.finger_move(flipped, 30.0, -100.0)
+  tab.finger_up()
+  expect tab.bounding_box(flipped).y < top and tab.count(css(".offers [aria-pressed=true]")) == 0
+}
