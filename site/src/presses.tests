@@ -75,3 +75,36 @@ test "a swipe up from an offer scrolls the page, and picks nothing" {
   tab.finger_up()
   expect tab.bounding_box(flipped).y < top and tab.count(css(".offers [aria-pressed=true]")) == 0
 }
+
+test "a finger works a switch once, however its touch overlaps a chord's" {
+  set_time_limit(120s)
+
+  // A key's finger goes down at K and up at k, and the switch's at S and s.
+  order = each("KSsk", "KSks", "SKks", "SKsk", "KkSs", "SsKk", "KSkKsk")
+  tab = open_touched(berg)
+  for step in order.bytes {
+    match step {
+      'K' => tab.finger_down(six_cards, 10.0, 10.0)
+      'k' => tab.finger_up()
+      'S' => put_second_finger_on(tab, "Spread chords")
+      else => tab.finger_up(finger: 2)
+    }
+  }
+
+  expect tab.is_checked("Spread chords") and heard().size == order.bytes.count(it => it == 'K')
+}
+
+test "a second finger that swipes, slides off or is interrupted presses nothing" {
+  set_time_limit(120s)
+  tab = open_touched(berg)
+  hold_last_chord(tab)
+  for (from, to) in [(80.0, 10.0), (3.0, -5.0)] {
+    tab.finger_down(flipped, 60.0, from, finger: 2)
+    tab.finger_move(flipped, 60.0, to, finger: 2)
+    tab.finger_up(finger: 2)
+  }
+
+  put_second_finger_on(tab, flipped)
+  tab.cancel_touch()
+  expect tab.count(css(".offers [aria-pressed=true]")) == 0
+}
