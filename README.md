@@ -14,6 +14,7 @@ It's written in Stet, whose pages are experimental. It has only been tried in Ch
 ## Playing
 
 - **Deal** by tapping the keys. Higher is a higher octave, and further right is a bigger handful: 1, 2, 3, 4 or 6 cards. Hold a key to let it ring, or slide for a run. The paper roll and the cards deal single cards, and the computer's keyboard works too, with Shift for one octave of each hand when there are two. **Show me** plays a short study on your deck.
+- **Choose while a chord rings.** Every button, tile and switch works for another finger while a key is held. It acts when that finger lifts, unless it has slid off or moved more than 20 pixels.
 - **Change decks** near the end of a pass, when four are offered: the original shifted, flipped, reversed, and both flipped and reversed. Pick one and play on, and it will begin where the pass ends.
 - **Raise the deck** or **Lower the deck** by a semitone, with the two buttons by its name or the up and down arrow keys. That works **only before a pass's first card**, and not during Listen. The deck keeps its kind and its tune, B goes up to C, and a partner changes to match. It takes back any pick, and while decks are offered, a tile or "Keep the same deck" replaces the moved deck. Otherwise that comes round again. It's silent, isn't a tap and takes none of the piece's time.
 - **Add a second hand** by picking a partner deck.
@@ -53,7 +54,7 @@ It's written in Stet, whose pages are experimental. It has only been tried in Ch
 - On a phone, the buttons that raise and lower the deck are further down, since notices lie on the deck's name: above the strip when upright, and beside the dial when on its side.
 - On a phone, the tap buttons are on the roll: at its left when upright, and along its top when on its side.
 - A chord's names may overlap on a phone's roll.
-- The recording cuts a silence to two seconds, and a wait with a key held to eight. Stepping, listening, saving and copying a link let go of any held keys.
+- The recording cuts a silence to two seconds, and a wait with a key held to eight. Stepping, listening, saving, copying a link, starting a new piece, Undo and the ? key let go of any held keys.
 - The address changes at most every 0.4 seconds while someone plays, since browsers limit that. So leaving at once can lose that much.
 - As with any page, going Back and then starting a new piece or a new take drops the ones that Forward led to. A damaged link is replaced by the address of the piece on show.
 
@@ -121,7 +122,7 @@ Sums of times, and a few indexes and conversions in the views, cuts, links and M
 |-|-|
 | rules/ | Plain values and functions. Read deck, pass, round, game, piece and revision, in that order |
 | audio/ | The piano's samples, and the Web Audio that plays them |
-| session, playback, keyboard, address | The page's state |
+| session, playback, keyboard, presses, address | The page's state |
 | views/ | What's drawn, each with its own styles |
 
 It uses Stet's look, icons, dialog, toasts, tooltips, shortcuts and extra/sortable. The keys that play notes don't go through widgets/shortcuts, which reports no release and goes by a key's letter instead of its place. The strip draws only the passes near those in view by itself, since a loop's `row_height` is for lists that run down the page. Undo doesn't use extra/undo, since old takes are kept in the browser's history.

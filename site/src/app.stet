@@ -3,6 +3,7 @@ import widgets/tooltips
 import ./audio/speaker { Speaker, WebAudio }
 import ./keyboard
 import ./playback
+import ./presses
 import ./session
 import ./views/caption { Caption }
 import ./views/cards { Decks }

@@ -67,7 +67,10 @@ fn run(shortcut: Shortcut) {
     :step(stride) => playback.step(stride)
     :listen => playback.listen_or_stop()
     :shuffle => session.shuffle()
-    :help => help.open()
+    :help => {
+      session.lift_all()
+      help.open()
+    }
   }
 }
 

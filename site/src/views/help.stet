@@ -2,14 +2,10 @@
 import widgets/dialog { Dialog }
 import widgets/shortcuts
 import ../keyboard
-import ../session
 
 var is_open = false
 
-pub fn open() {
-  session.lift_all()
-  @is_open = true
-}
+pub fn open() { @is_open = true }
 
 pub view Help() {
   if @is_open {
