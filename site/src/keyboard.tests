@@ -1,6 +1,6 @@
 import test_tabs { css, open_tab }
 import ./audio/speaker { Speaker }
-import ./helpers { Silence, berg, cards, heard, schoenberg }
+import ./helpers { Silence, berg, cards, heard, play, schoenberg }
 
 with test_tabs, Speaker = Silence {}
 
@@ -127,4 +127,16 @@ test "with two hands, Shift plays the octave that each one's half of the keyboar
   expect tab.texts(css(".pad:last-child .letter"))[20..].join("") == "⇧Z⇧X⇧C⇧V⇧B"
   for key in ["shift+x", "z", "shift+6", "6", "shift+h"] { tab.press(key) }
   expect heard() == ["G2 B♭2", "F2", "E♭6", "D6"]
+}
+
+test "with two hands, keys that are pressed over a bass note deal, until Shift is let go" {
+  tab = open_tab(berg)
+  tab.click("Reversed partner: F E♭ C♯ B A♭ E")
+  for key in ["shift", "z"] { tab.key_down(key) }
+  play(tab, "s h l p /")
+  expect heard() == ["G2", "F3 E♭3", "B♭4", "D4 F♯4 A4 C4", "C♯5 B5 A♭5 E5", "E3 A♭3 B3 C♯3 E♭3 F3"]
+  expect tab.count(css(".pad")) == 2 and tab.count(css("dialog")) == 0
+  for key in ["z", "shift"] { tab.key_up(key) }
+  tab.press("shift+s")
+  expect tab.is_visible("Started a new piece.")
 }
