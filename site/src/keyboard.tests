@@ -1,4 +1,4 @@
-import test_tabs { css, open_tab }
+import test_tabs { BrowserTab, css, open_tab }
 import ./audio/speaker { Speaker }
 import ./helpers { Silence, berg, cards, heard, play, schoenberg }
 
@@ -126,7 +126,7 @@ test "with two hands, Shift plays the octave that each one's half of the keyboar
   expect tab.texts(css(".pad:first-child .letter"))[..5].join("") == "⇧6⇧7⇧8⇧9⇧0"
   expect tab.texts(css(".pad:last-child .letter"))[20..].join("") == "⇧Z⇧X⇧C⇧V⇧B"
   for key in ["shift+x", "z", "shift+6", "6", "shift+h"] { tab.press(key) }
-  expect heard() == ["G2 B♭2", "F2", "E♭6", "D6"]
+  expect heard() == ["G2 B♭2", "F2", "E♭6", "D6", "F♯4"]
 }
 
 test "with two hands, keys that are pressed over a bass note deal, until Shift is let go" {
@@ -138,5 +138,91 @@ test "with two hands, keys that are pressed over a bass note deal, until Shift i
   expect tab.count(css(".pad")) == 2 and tab.count(css("dialog")) == 0
   for key in ["z", "shift"] { tab.key_up(key) }
   tab.press("shift+s")
+  expect tab.is_visible("Started a new piece.")
+}
+
+fn open_with_two_hands() -> BrowserTab {
+  tab = open_tab(berg)
+  tab.set_frame_rate(2)
+  tab.press("shift+p")
+  tab
+}
+
+test "with two hands and Shift held, every key plays the one that's marked with it, or with ⇧ and it" {
+  set_time_limit(120s)
+  tab = open_with_two_hands()
+  marks = tab.texts(css(".letter"))
+  tab.key_down("shift")
+  for key in "zxcvbnm,./asdfghjkl;qwertyuiop1234567890".chars {
+    letter = "{key}".upper_ascii()
+    tab.key_down("{key}")
+    expect tab.texts(css(".down .letter"))
+      == [if marks.has("⇧{letter}") { "⇧{letter}" } else { letter }]
+    tab.key_up("{key}")
+  }
+
+  expect helpers.place(tab) == "Tap 40 of 40" and heard().size == 40
+}
+
+test "a command on a playing key deals only if a card was dealt during that press of Shift" {
+  set_time_limit(120s)
+
+  // Shift goes down at + and up at -. A ! is a click on a key, and a ~ is a visit to another tab.
+  (before, deals) = each(
+    ("h +", false),
+    ("+ h", true),
+    ("+ !", true),
+    ("+ h backspace", true),
+    ("+ h - +", false),
+    ("+ h ~", false),
+    ("h + l", false),
+  )
+  tab = open_with_two_hands()
+  for step in before.words() {
+    match step {
+      "+" => tab.key_down("shift")
+      "-" => tab.key_up("shift")
+      "!" => helpers.deal(tab, 1)
+      "~" => {
+        tab.hide()
+        tab.show()
+      }
+      else => tab.press(step)
+    }
+  }
+
+  tab.press("s")
+  expect helpers.place(tab) == if deals { "Tap 2 of 2" } else { "Tap 0 of 0" }
+}
+
+test "a bass note that's held with Shift spoils no other command" {
+  tab = open_with_two_hands()
+  play(tab, "; g g")
+  for key in ["shift", "b"] { tab.key_down(key) }
+  tab.press("up")
+  expect cards(tab).starts_with("A♭ B E♭")
+  play(tab, "down right right left")
+  expect tab.is_visible("Chosen: Shifted, up 10") and tab.count(css(".down")) == 1
+  play(tab, "[ backspace")
+  expect helpers.place(tab) == "Tap 1 of 4"
+  tab.press("]")
+  expect helpers.place(tab) == "Tap 4 of 4"
+}
+
+test "keys go on dealing when the second hand leaves during a press of Shift" {
+  tab = open_with_two_hands()
+  play(tab, "; g g shift+p")
+  for key in ["shift", "b"] { tab.key_down(key) }
+  play(tab, "s h")
+  expect tab.count(css(".pad")) == 1 and heard()[4..] == ["G3 B♭3", "D4"]
+}
+
+test "with one hand, Shift plays nothing, and its commands work after a click has dealt" {
+  tab = open_tab(berg)
+  tab.key_down("shift")
+  helpers.deal(tab, 1)
+  play(tab, "h z 6 up [")
+  expect heard() == ["G4"] and helpers.place(tab) == "Tap 1 of 1"
+  tab.press("s")
   expect tab.is_visible("Started a new piece.")
 }
