@@ -13,11 +13,12 @@ It's written in Stet, whose pages are experimental. It has only been tried in Ch
 
 ## Playing
 
-- **Deal** by tapping the keys. Higher is a higher octave, and further right is a bigger handful: 1, 2, 3, 4 or 6 cards. Hold a key to let it ring, or slide for a run. The paper roll and the cards deal single cards, and the computer's keyboard works too, with Shift for one octave of each hand when there are two. **Show me** plays a short study on your deck.
+- **Deal** by tapping the keys. Higher is a higher octave, and further right is a bigger handful: 1, 2, 3, 4 or 6 cards. Hold a key to let it ring, or slide for a run. The paper roll and the cards deal single cards, and the computer's keyboard works too. **Show me** plays a short study on your deck.
 - **Choose while a chord rings.** Every button, tile and switch works for another finger while a key is held. It acts when that finger lifts, unless it has slid off or moved more than 20 pixels.
 - **Change decks** near the end of a pass, when four are offered: the original shifted, flipped, reversed, and both flipped and reversed. Pick one and play on, and it will begin where the pass ends.
 - **Raise the deck** or **Lower the deck** by a semitone, with the two buttons by its name or the up and down arrow keys. That works **only before a pass's first card**, and not during Listen. The deck keeps its kind and its tune, B goes up to C, and a partner changes to match. It takes back any pick, and while decks are offered, a tile or "Keep the same deck" replaces the moved deck. Otherwise that comes round again. It's silent, isn't a tap and takes none of the piece's time.
 - **Add a second hand** by picking a partner deck.
+- **With two hands, Shift** gives each the octave that's marked ⇧, and changes no other key that plays. Shift+S, Shift+L, Shift+P and ? are commands only until a card is dealt during that press of Shift. From then until Shift is let go, they deal.
 - **Shuffle** for a new deck, or **Arrange** one by hand or from a composer's row. Either starts a new piece. If the old one was played or arranged, or came by a link, there's an Undo, and the browser's Back returns to it later.
 - **Listen** to what you've played, or save it as MIDI. The page's address holds the whole piece, so a reload keeps it and a link shares it.
 
@@ -48,6 +49,7 @@ It's written in Stet, whose pages are experimental. It has only been tried in Ch
 - "End here" keeps any choices that were being tried, since they're on show, and the wait before the next tap is counted from when it's pressed. It can't be pressed during Listen.
 - During Listen, the place on show follows the music. A step during "Show me" just stops it.
 - The strip has the pass that's laid out at the piece's end, even if none of it is dealt. It shows the piece's own decks, and not one that's being tried. It scrolls when the passes don't fit.
+- With two hands, the arrows, [ and ] work with Shift held too, so a bass note doesn't spoil them. Shift+Backspace is always a step forward. A card that a pointer deals counts for Shift as a key's does, and Listen's don't. If the second hand leaves after one is dealt, the keys still deal until Shift is let go.
 - A step key steps once however long it's held, and an arrow key moves the deck once, as the other shortcuts do. The up and down arrows don't scroll the page, except in a dialog.
 - A phone shows the cards, every key, the four offers and the two tap buttons together, from 320×640 upright and 640×360 on its side, with each key at least 28 pixels each way. An offer there shows just its first three notes. The partners, the strip and its other buttons are further down, and so is the dial, which an upright phone leaves out.
 - A notice covers no button, switch, key or tile, and moves none. It lies on the cards, or beside the title in a wide window, and scrolls with them. Only the newest three show, and none while a dialog is open.

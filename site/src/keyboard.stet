@@ -1,4 +1,5 @@
 // Playing and giving commands from a computer's keyboard.
+import browser
 import widgets/shortcuts { Command }
 import ./playback
 import ./rules/form { Direction, Kind }
@@ -33,10 +34,53 @@ pub const commands: List<Command<Shortcut>> = [
   Command { id: :help, label: "Show this help", keys: "?" },
 ]
 
+// The arrows and brackets, as they're typed while Shift is held for an octave.
+const under_shift: List<Command<Shortcut>> = commands.filter_map(command => {
+  keys = match command.keys {
+    "right" | "left" | "up" | "down" => "shift+{command.keys}"
+    "[" => "\{"
+    "]" => "}"
+    else => return none
+  }
+
+  Command { ..command, keys }
+})
+
+// What has happened during this press of Shift.
+type Shift = up | down | dealt(had_second_hand: Bool)
+
 var listener = shortcuts.Listener()
+var shift = Shift.up
 
 live has_second_hand = playback.shown.game.round.second is not none
 live bindings = typing.bindings(@has_second_hand)
+
+// It stays an octave until it's let go, even if the second hand leaves.
+live is_shift_an_octave = @has_second_hand or @shift == :dealt(true)
+
+live commands_in_force = if not @is_shift_an_octave {
+  commands
+} else if @shift is :dealt(_) {
+  commands.filter(it => it.id is not (:next_partner | :listen | :shuffle | :help)) + under_shift
+} else {
+  commands + under_shift
+}
+
+// Shift can go down in a dialog, whose keys don't reach the page, or come up in another window.
+task follow_shift {
+  window.on_keydown(event => set_shift(event.shift_key), capture: true)
+  window.on_keyup(event => set_shift(event.shift_key), capture: true)
+  window.on_blur(_ => set_shift(false))
+}
+
+fn set_shift(is_down: Bool) {
+  if not is_down { @shift = :up } else if @shift == :up { @shift = :down }
+}
+
+// Called as a card is about to be dealt, by a key or a pointer.
+pub fn note_deal() {
+  if @shift != :up { @shift = :dealt(@is_shift_an_octave) }
+}
 
 // Where both halves of the keyboard play a key, this gives the right half's label.
 pub fn label_of(key: Key) -> Text? {
@@ -44,16 +88,15 @@ pub fn label_of(key: Key) -> Text? {
 }
 
 pub fn key_down(event: KeyEvent) {
-  if @listener.press(event, commands) is some(shortcut) {
+  if @listener.press(event, @commands_in_force) is some(shortcut) {
     if not event.repeat { run(shortcut) }
     return
   }
 
-  if event.ctrl or event.meta or event.alt { return }
-  binding =
-    @bindings.first_where(it => it.code == event.code and it.needs_shift == event.shift) else return
+  if event.ctrl or event.meta or event.alt or (event.shift and not @is_shift_an_octave) { return }
+  key = typing.key_for(event.code, event.shift, @bindings) else return
   event.prevent_default()
-  if not event.repeat { session.press(:keyboard(event.code), binding.key) }
+  if not event.repeat { session.press(:keyboard(event.code), key) }
 }
 
 pub fn key_up(event: KeyEvent) { session.lift(:keyboard(event.code)) }

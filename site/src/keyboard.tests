@@ -226,3 +226,9 @@ test "with one hand, Shift plays nothing, and its commands work after a click ha
   tab.press("s")
   expect tab.is_visible("Started a new piece.")
 }
+
+test "How to play says when the commands on playing keys deal" {
+  tab = open_tab(berg)
+  tab.press("?")
+  expect tab.has_text(css("dialog"), "Once you've dealt with Shift down, S, L, P and ? deal too")
+}

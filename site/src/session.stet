@@ -3,6 +3,7 @@ import browser
 import widgets/toasts
 import ./address
 import ./audio/speaker
+import ./keyboard
 import ./playback
 import ./rules/deck { Deck }
 import ./rules/form { Direction, Kind }
@@ -97,6 +98,7 @@ pub fn aim_at(key: Key?) { @aim = key }
 pub fn key_under(finger: Finger) -> Key? { @fingers.get(finger) }
 
 pub fn press(finger: Finger, key: Key) {
+  keyboard.note_deal()
   playback.stop()
   lift(finger)
   wait = @cut?.wait else wait_so_far()

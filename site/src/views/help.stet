@@ -55,7 +55,8 @@ pub view Help() {
         <Topic title="Use the keyboard">
           "Its right half is the main hand, with H for one card in the middle octave. Its left half "
           "plays an octave lower, and is the second hand when there is one. Each hand then "
-          "needs Shift for one octave, marked ⇧."
+          "needs Shift for one octave, marked ⇧, and the other keys play on. Once you've dealt "
+          "with Shift down, S, L, P and ? deal too, until you let it go."
         </Topic>
         <shortcuts.Sheet commands={keyboard.commands}/>
       </div>
