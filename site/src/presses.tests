@@ -1,6 +1,6 @@
-import test_tabs { BrowserTab, css, open_blank_tab, wait }
+import test_tabs { BrowserTab, css, open_blank_tab, open_tab, wait }
 import ./audio/speaker { Speaker }
-import ./helpers { Silence, berg, headings, heard, place }
+import ./helpers { Silence, berg, eight_taps, headings, heard, place }
 
 with test_tabs, Speaker = Silence {}
 
@@ -107,4 +107,53 @@ test "a second finger that swipes, slides off or is interrupted presses nothing"
   put_second_finger_on(tab, flipped)
   tab.cancel_touch()
   expect tab.count(css(".offers [aria-pressed=true]")) == 0
+}
+
+fn open_with_mouse(address: Str) -> BrowserTab {
+  tab = open_tab(address)
+  tab.set_frame_rate(2)
+  tab.resize(1366, 768)
+  tab
+}
+
+test "a double click on Cancel or Close leaves the ending alone" {
+  set_time_limit(120s)
+  tab = open_with_mouse(eight_taps)
+  tab.press("backspace")
+  for (opener, closer) in [("Arrange", "Cancel"), ("How to play", "Close")] {
+    tab.click(opener)
+    tab.double_click(closer)
+    wait(1s)
+    expect heard().is_empty() and tab.count(css("dialog")) == 0
+    expect place(tab) == "Tap 7 of 8" and tab.address() == eight_taps
+  }
+
+  tab.click("Arrange")
+  tab.double_click("Start with this deck")
+  expect place(tab) == "Tap 0 of 0" and heard().is_empty()
+}
+
+test "a double click or a double tap on Show me plays the study, and records nothing" {
+  set_time_limit(120s)
+  is_touched = each(false, true)
+  tab = if is_touched { open_touched(berg, width: 390, height: 664) } else { open_with_mouse(berg) }
+  box = tab.bounding_box("Show me")
+  if is_touched {
+    for _ in 0..2 {
+      tab.finger_down(css("html"), box.x + 20.0, box.y + 10.0)
+      tab.finger_up()
+      wait(150ms)
+    }
+  } else {
+    tab.double_click("Show me")
+  }
+
+  wait(1s)
+  expect tab.is_visible("Stop") and place(tab) == "Tap 0 of 0" and tab.address() == berg
+}
+
+test "a double click on a key deals twice" {
+  tab = open_with_mouse(berg)
+  tab.double_click("Main hand: 1 card, octave 4")
+  expect heard() == ["G4", "B♭4"]
 }
