@@ -27,10 +27,6 @@ export async function open(site, path, width, height, isTouched) {
   await tab.call("Emulation.setDeviceMetricsOverride", screen)
   await tab.call("Emulation.setTouchEmulationEnabled", { enabled: isTouched, maxTouchPoints: 5 })
 
-  const touch = (type, ...touchPoints) => tab.call("Input.dispatchTouchEvent", { type, touchPoints })
-  const mouse = (type, point) =>
-    tab.call("Input.dispatchMouseEvent", { type, ...point, button: "left", clickCount: 1 })
-
   // Lets the page draw, and skips to the end of what's moving.
   const settle = () => tab.run(async () => {
     await drawn()
@@ -40,18 +36,26 @@ export async function open(site, path, width, height, isTouched) {
     await drawn()
   })
 
+  const touch = (type, point, id, timestamp) =>
+    tab.call("Input.dispatchTouchEvent", { type, touchPoints: [{ ...point, id }], timestamp })
+  const mouse = (type, point, clickCount, timestamp) =>
+    tab.call("Input.dispatchMouseEvent", { type, ...point, button: "left", clickCount, timestamp })
+
+  // The page settles after each press, but is told that they were 50 ms apart.
+  const pressing = (types, send) => async (point, times = 1) => {
+    for (let count = 1, now = Date.now() / 1000; count <= times; count++, now += 0.05) {
+      for (const type of types) await send(type, point, count, now)
+      await settle()
+    }
+  }
+
   await settle()
   return {
     ...tab,
-    settle,
     names: () => tab.run(() => controls().map(nameOf)),
     middleOf: name => tab.run(name => middleOf(name), name),
-    hold: point => touch("touchStart", { ...point, id: 1 }),
-    async tap(point) {
-      for (const type of ["touchStart", "touchEnd"]) await touch(type, { ...point, id: 2 })
-    },
-    async click(point) {
-      for (const type of ["mousePressed", "mouseReleased"]) await mouse(type, point)
-    },
+    hold: point => touch("touchStart", point, 1),
+    tap: pressing(["touchStart", "touchEnd"], (type, point, _, now) => touch(type, point, 2, now)),
+    click: pressing(["mousePressed", "mouseReleased"], mouse),
   }
 }

@@ -17,14 +17,12 @@ async function openWithChordHeld(opener) {
   const tab = await open(site, nearlyOver, 1024, 900, true)
   await tab.hold(await tab.middleOf("Main hand: 6 cards, octave 4"))
   if (opener) await tab.click(await tab.middleOf(opener))
-  await tab.settle()
   return tab
 }
 
 async function outcome(opener, name, way) {
   const tab = await openWithChordHeld(opener)
   await tab[way](await tab.middleOf(name))
-  await tab.settle()
   const seen = await tab.run(() => ({
     text: all(".deck h2, .place, .listen, .panel header, dialog h2").map(it => it.textContent),
     marked: all("[aria-pressed=true], label:has(:checked)").map(nameOf),

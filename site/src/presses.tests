@@ -157,3 +157,49 @@ test "a double click on a key deals twice" {
   tab.double_click("Main hand: 1 card, octave 4")
   expect heard() == ["G4", "B♭4"]
 }
+
+fn click_at(tab: BrowserTab, x: F64, y: F64) {
+  tab.point_at(css("html"), x, y)
+  tab.pointer_down()
+  tab.pointer_up()
+}
+
+test "a press where a button has gone deals if it's over half a second later, or 40 pixels away" {
+  set_time_limit(120s)
+  (pause, offset, deals) = each((480ms, 38.0, false), (520ms, 0.0, true), (0ms, 42.0, true))
+  tab = open_with_mouse(berg)
+  box = tab.bounding_box("Show me")
+  click_at(tab, box.x + 20.0, box.y + 10.0)
+  wait(pause)
+  click_at(tab, box.x + 20.0 + offset, box.y + 10.0)
+  expect place(tab) == if deals { "Tap 1 of 1" } else { "Tap 0 of 0" }
+}
+
+test "a button that stays works at each quick tap, and the paper beside it deals at once" {
+  tab = open_touched(eight_taps, width: 390, height: 664)
+  box = tab.bounding_box("Back a tap")
+  for offset in [-5.0, -5.0, 20.0] {
+    tab.finger_down(css("html"), box.x + box.width + offset, box.y + box.height - 10.0)
+    tab.finger_up()
+  }
+
+  expect place(tab) == "Tap 7 of 7" and heard().size == 1
+}
+
+test "a double click opens a dialog, and one outside it just closes it" {
+  tab = open_with_mouse(berg)
+  key = tab.bounding_box("Main hand: 6 cards, octave 4")
+  tab.double_click("Arrange")
+  expect tab.count(css("dialog")) == 1
+  dialog = tab.bounding_box(css("dialog"))
+  tab.point_at(css("dialog"), key.x + 20.0 - dialog.x, key.y + 20.0 - dialog.y)
+  tab.double_click(css("dialog"))
+  expect tab.count(css("dialog")) == 0 and heard().is_empty()
+}
+
+test "a second finger on a dialog's writing leaves it open" {
+  tab = open_touched(berg)
+  hold_last_chord(tab)
+  for target in ["Arrange", css("dialog h2")] { tap_with_second_finger(tab, target) }
+  expect tab.count(css("dialog")) == 1 and is_ringing(tab)
+}
