@@ -15,6 +15,7 @@ It's written in Stet, whose pages are experimental. It has only been tried in Ch
 
 - **Deal** by tapping the keys. Higher is a higher octave, and further right is a bigger handful: 1, 2, 3, 4 or 6 cards. Hold a key to let it ring, or slide for a run. The paper roll and the cards deal single cards, and the computer's keyboard works too. **Show me** plays a short study on your deck.
 - **Choose while a chord rings.** Every button, tile and switch works for another finger while a key is held. It acts when that finger lifts, unless it has slid off or moved more than 20 pixels.
+- **A press on a button never deals,** and nor does a double click or double tap on one that goes away. Once a button has gone or been covered, a press within **half a second and 40 pixels** of the click on it does nothing. Any other tap deals at once.
 - **Change decks** near the end of a pass, when four are offered: the original shifted, flipped, reversed, and both flipped and reversed. Pick one and play on, and it will begin where the pass ends.
 - **Raise the deck** or **Lower the deck** by a semitone, with the two buttons by its name or the up and down arrow keys. That works **only before a pass's first card**, and not during Listen. The deck keeps its kind and its tune, B goes up to C, and a partner changes to match. It takes back any pick, and while decks are offered, a tile or "Keep the same deck" replaces the moved deck. Otherwise that comes round again. It's silent, isn't a tap and takes none of the piece's time.
 - **Add a second hand** by picking a partner deck.
@@ -49,6 +50,7 @@ It's written in Stet, whose pages are experimental. It has only been tried in Ch
 - "End here" keeps any choices that were being tried, since they're on show, and the wait before the next tap is counted from when it's pressed. It can't be pressed during Listen.
 - During Listen, the place on show follows the music. A step during "Show me" just stops it.
 - The strip has the pass that's laid out at the piece's end, even if none of it is dealt. It shows the piece's own decks, and not one that's being tried. It scrolls when the passes don't fit.
+- The second press of a double click doesn't work another button that has come under it either. A click that closes a dialog from outside counts as one on a button.
 - With two hands, the arrows, [ and ] work with Shift held too, so a bass note doesn't spoil them. Shift+Backspace is always a step forward. A card that a pointer deals counts for Shift as a key's does, and Listen's don't. If the second hand leaves after one is dealt, the keys still deal until Shift is let go.
 - A step key steps once however long it's held, and an arrow key moves the deck once, as the other shortcuts do. The up and down arrows don't scroll the page, except in a dialog.
 - A phone shows the cards, every key, the four offers and the two tap buttons together, from 320×640 upright and 640×360 on its side, with each key at least 28 pixels each way. An offer there shows just its first three notes. The partners, the strip and its other buttons are further down, and so is the dial, which an upright phone leaves out.

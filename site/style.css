@@ -41,6 +41,10 @@
   }
 }
 
+/* These lie on the paper or the cards, which would take a press on an edge or a rounded corner. */
+:is(.welcome, .toast) button { position: relative; }
+:is(.welcome, .toast) button::before { content: ""; position: absolute; inset: -2px; }
+
 .main-hand { --hand: var(--red); }
 .second-hand { --hand: var(--blue); }
 

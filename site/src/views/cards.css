@@ -122,6 +122,9 @@ li.dealt b {
   text-align: center;
 }
 
+/* A card that's edge on would catch presses from all over the window, so its place takes them. */
+li .note-card { pointer-events: none; }
+
 li:not(.dealt) .note-card { animation: turn-up 0.3s calc(var(--position) * 25ms) ease-out backwards; }
 
 @keyframes turn-down { from { transform: rotateY(90deg); } }

@@ -1,5 +1,6 @@
 // The decks, laid out as cards that turn over when they're dealt.
 import ../playback
+import ../presses
 import ../rules/note { Note }
 import ../rules/pass { Pass }
 import ../rules/piece { Key, Piece }
@@ -33,7 +34,7 @@ view Row(hand: Hand, pass: Pass, piece: Piece, children: view()) {
 
   // People reach for the cards themselves, so those deal too, one at a time.
   fn deal_one(event: PointerEvent) {
-    if event.button == 0 {
+    if presses.may_deal(event) {
       session.press(:pointer(event.id), Key { hand, count: 1, octave: 4 })
     }
   }

@@ -1,4 +1,5 @@
 // An area that deals when it's pressed. Height chooses the octave, and across chooses the count.
+import ../presses
 import ../rules/piece { Key }
 import ../rules/pitch { octaves_from_top }
 import ../rules/round { Count, Hand }
@@ -34,7 +35,7 @@ pub view Surface(hand: Hand, counts: List<Count>, children: view(), ...div) {
 
   <div
     style.touch-action="none"
-    on.pointerdown={if event.button == 0 { press(event) }}
+    on.pointerdown={if presses.may_deal(event) { press(event) }}
     on.pointermove={follow(event)}
     on.pointerup={@pressed_at.swap_remove(event.id)}
     on.pointerleave={session.aim_at(none)}
