@@ -58,6 +58,7 @@ It's written in Stet, whose pages are experimental. It has only been tried in Ch
 - On a phone, the buttons that raise and lower the deck are further down, since notices lie on the deck's name: above the strip when upright, and beside the dial when on its side.
 - On a phone, the tap buttons are on the roll: at its left when upright, and along its top when on its side.
 - A chord's names may overlap on a phone's roll.
+- The recording goes by when each key was pressed and let go, and not by when the page heard of it. However long you play, a note begins and ends within 20 milliseconds of that, counted from the first tap, apart from the waits that are cut.
 - The recording cuts a silence to two seconds, and a wait with a key held to eight. Stepping, listening, saving, copying a link, starting a new piece, Undo and the ? key let go of any held keys.
 - The address changes at most every 0.4 seconds while someone plays, since browsers limit that. So leaving at once can lose that much.
 - As with any page, going Back and then starting a new piece or a new take drops the ones that Forward led to. A damaged link is replaced by the address of the piece on show.
@@ -126,7 +127,7 @@ Sums of times, and a few indexes and conversions in the views, cuts, links and M
 |-|-|
 | rules/ | Plain values and functions. Read deck, pass, round, game, piece and revision, in that order |
 | audio/ | The piano's samples, and the Web Audio that plays them |
-| session, playback, keyboard, presses, address | The page's state |
+| session, playback, keyboard, presses, input_clock, address | The page's state |
 | views/ | What's drawn, each with its own styles |
 
 It uses Stet's look, icons, dialog, toasts, tooltips, shortcuts and extra/sortable. The keys that play notes don't go through widgets/shortcuts, which reports no release and goes by a key's letter instead of its place. The strip draws only the passes near those in view by itself, since a loop's `row_height` is for lists that run down the page. Undo doesn't use extra/undo, since old takes are kept in the browser's history.

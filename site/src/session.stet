@@ -3,6 +3,7 @@ import browser
 import widgets/toasts
 import ./address
 import ./audio/speaker
+import ./input_clock
 import ./keyboard
 import ./playback
 import ./rules/deck { Deck }
@@ -39,7 +40,7 @@ pub var aim: Key? = none
 var shuffled = @piece.game.original
 
 var fingers = Map<Finger, Key>()
-var last_step_at = Clock.monotonic()
+var last_step_at = input_clock.now()
 
 pub fn start(take other: Piece) {
   playback.stop()
@@ -90,7 +91,7 @@ pub fn end_here() {
   kept = @cut?.kept else return
   dropped = @piece.chords.size - @place
   if dropped > 1 { swap_for(kept, "Dropped {dropped.with_commas()} taps.") } else { start(kept) }
-  @last_step_at = Clock.monotonic()
+  @last_step_at = input_clock.now()
 }
 
 pub fn aim_at(key: Key?) { @aim = key }
@@ -101,7 +102,7 @@ pub fn press(finger: Finger, key: Key) {
   keyboard.note_deal()
   playback.stop()
   lift(finger)
-  wait = @cut?.wait else wait_so_far()
+  wait = @cut?.wait else end_wait()
   end_here()
   @fingers[finger] = key
   record(:press(key), wait)
@@ -109,7 +110,7 @@ pub fn press(finger: Finger, key: Key) {
 
 pub fn lift(finger: Finger) {
   key = @fingers.swap_remove(finger) else return
-  if not @fingers.values().has(key) { record(:lift(key), wait_so_far()) }
+  if not @fingers.values().has(key) { record(:lift(key), end_wait()) }
 }
 
 pub fn lift_all() {
@@ -137,14 +138,24 @@ fn record(move: Move, wait: Wait) {
   claim speaker.sound.calls.size == 1
 
   @piece.apply(Step { wait, move })
-  @last_step_at = Clock.monotonic()
   @playhead = @piece.time
   speaker.sound(move, @piece)
 }
 
-// How much of the piece's time has passed since its last step.
-fn wait_so_far() -> Wait {
-  (Clock.monotonic() - @last_step_at).ms().clamp(0, @wait_limit)
+// Gives the wait before a step that's being played now, and begins the next from the same instant.
+fn end_wait() -> Wait {
+  now = input_clock.now()
+  wait = wait_until(now)
+
+  // Events can come out of order, and the time between them mustn't be counted twice.
+  @last_step_at = max(@last_step_at, now)
+  wait
+}
+
+// How much of the piece's time has passed since its last step. Rounding each time, and not their
+// difference, keeps the errors from adding up.
+fn wait_until(time: F64) -> Wait {
+  (time.round() - @last_step_at.round()).to_int_clamped(0, @wait_limit)
 }
 
 live wait_limit: Wait = if @piece.chords.is_empty() {
@@ -160,7 +171,7 @@ task move_playhead {
 
   loop {
     _ = await Window.next_frame()
-    @playhead = @piece.time + wait_so_far()
+    @playhead = @piece.time + wait_until(input_clock.now())
   }
 }
 
