@@ -1,5 +1,6 @@
 import codec
 import ./helpers { berg }
+import ./link
 import ./piece { Key, Step, Wait }
 
 fn piece_of(steps: [Step]) -> Piece {
@@ -101,4 +102,28 @@ test "a file holds every note, until its key is lifted or its hand strikes it ag
   }
 
   expect played_back(write(piece)) == wanted
+}
+
+fn tones_of_f(address: Str) -> List<(Int, Int)> {
+  piece = link.read(address) else panic("the link is whole")
+  played_back(write(piece)).filter(tone => tone.pitch == 65).map(tone => (tone.start, tone.end))
+}
+
+test "a held F lasts through a short tap of the same F, and a long tap outlasts it" {
+  chord = "7a269048b135NgAANwGQGAJYGQGQGAJYhgAABAPo"
+  expect tones_of_f("{chord}BQBkGQds") == [(2000, 3000), (3000, 5000)]
+  expect tones_of_f("{chord}GQfQBQPo") == [(2000, 3000), (3000, 6000)]
+}
+
+test "a piece that strikes no held pitch again has the file that it always had" {
+  sample = "7a269048b135NgAANwGQGgJYGwGQhQAAGAJYGQGQMgJYBgPoBwGQEAJYEQGQMwBkGAH0GQGQhgAABgJYBwGQ"
+  file: List<Text> = [
+    "4d546864000000060000000101f44d54726b000000da009043500090465000903e5000904250009045500090",
+    "3c5083108043000080460000803e00008042000080450000803c008458904c5000905050009053508310804c",
+    "0000805000008053008458903d5000903f50009041508310803d0000803f0000804100845890295000902650",
+    "00902e5000902a500090275000902450876890505083108050008458904c50009049508310804c0000804900",
+    "648029000080260000802e0000802a0000802700008024008374904750009045500090435083108047000080",
+    "4500008043008458905350831080530000ff2f00",
+  ]
+  expect link.read(sample).map(piece => codec.hex(write(piece))) == file.join("")
 }
