@@ -30,6 +30,15 @@ pub fn write(piece: Piece) -> List<u8> {
 
 // A channel can't hold one pitch twice, so a tone ends if its pitch is struck again.
 fn tones(piece: Piece) -> List<Tone> {
+  // While a key holds a note, its hand's channel is sounding that pitch.
+  claim every chord in piece.chords {
+    every pitch in chord.pitches {
+      every time in chord.start..(chord.end else piece.time) {
+        is_sounding(result, chord.handful.hand, pitch, time)
+      }
+    }
+  }
+
   var found = List<Tone>(), latest = Map<(Hand, Pitch), Int>()
   for chord in piece.chords {
     hand = chord.handful.hand
@@ -41,6 +50,12 @@ fn tones(piece: Piece) -> List<Tone> {
   }
 
   found
+}
+
+spec fn is_sounding(all: [Tone], hand: Hand, pitch: Pitch, time: Int) -> Bool {
+  any tone in all {
+    tone.hand == hand and tone.pitch == pitch and tone.start <= time < tone.end
+  }
 }
 
 fn messages(tone: Tone) -> List<Message> {

@@ -77,7 +77,7 @@ fn played_back(file: [u8]) -> List<Tone> {
 // With few keys, they often meet on one pitch.
 data Touch { hand: Hand, is_handful: Bool, is_press: Bool, wait: Wait }
 
-test "a file holds every note, until its key is lifted or its hand strikes it again" (
+test "a file strikes every note, and sounds a pitch just while a key holds it" (
   touches: List<Touch>,
 ) {
   var piece = piece_of([Step { move: :invite(:reversed) }])
@@ -89,19 +89,27 @@ test "a file holds every note, until its key is lifted or its hand strikes it ag
     })
   }
 
-  var wanted = List<Tone>()
-  for i, chord in piece.chords {
-    hand = chord.handful.hand
+  var held = List<Tone>()
+  for chord in piece.chords {
     for pitch in chord.pitches {
-      again = piece.chords[i + 1..].first_where(
-        later => later.handful.hand == hand and later.pitches.has(pitch)
-      )
-      end = min(chord.end else piece.time, again?.start else piece.time)
-      wanted.push(Tone { hand, pitch, start: chord.start, end })
+      end = chord.end else piece.time
+      held.push(Tone { hand: chord.handful.hand, pitch, start: chord.start, end })
     }
   }
 
-  expect played_back(write(piece)) == wanted
+  played = played_back(write(piece))
+  expect played.map(it => Tone { ..it, end: 0 }) == held.map(it => Tone { ..it, end: 0 })
+
+  // Nothing begins or ends between these times.
+  for tone in held + played {
+    for time in [tone.start, tone.end] {
+      expect is_on(played, tone, time) == is_on(held, tone, time)
+    }
+  }
+}
+
+fn is_on(all: [Tone], like: Tone, time: Int) -> Bool {
+  all.any(it => it.hand == like.hand and it.pitch == like.pitch and it.start <= time < it.end)
 }
 
 fn tones_of_f(address: Str) -> List<(Int, Int)> {
