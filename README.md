@@ -60,6 +60,7 @@ It's written in Stet, whose pages are experimental. It has only been tried in Ch
 - A chord's names may overlap on a phone's roll.
 - The recording goes by when each key was pressed and let go, and not by when the page heard of it. However long you play, a note begins and ends within 20 milliseconds of that, counted from the first tap, apart from the waits that are cut.
 - The recording cuts a silence to two seconds, and a wait with a key held to eight. Stepping, listening, saving, copying a link, starting a new piece, Undo and the ? key let go of any held keys.
+- A MIDI file has a channel for each hand, which never has one pitch on twice. If a hand strikes a pitch that it's still holding, the file ends that note and strikes it again, and then holds it until the last key that holds it is let go.
 - The address changes at most every 0.4 seconds while someone plays, since browsers limit that. So leaving at once can lose that much.
 - As with any page, going Back and then starting a new piece or a new take drops the ones that Forward led to. A damaged link is replaced by the address of the piece on show.
 
@@ -102,6 +103,10 @@ Revising:
 - A chord that was still held ends when the first dropped tap began, and that's the time worked out for a new tap. That the other chords keep their lengths is only tested.
 - Back a tap and Forward a tap go exactly one tap, and no step goes past either end of the piece. Where a step of a pass lands is only tested.
 
+MIDI files:
+
+- The notes that are worked out for a file keep each pitch sounding for as long as any key holds it. That they stop then, that each tap is struck, and that the file's bytes hold those notes are only tested.
+
 Sound and crashes:
 
 - Each tap sends its own chord to the synthesizer, once. Nothing sends it notes but a tap, Listen or Show me. That those last two send the right notes is only tested. These claims are in session, audio/speaker and app, and rest on Stet's experimental model of a page.
@@ -117,7 +122,7 @@ Sound and crashes:
 - That no text runs out of its place, at nine window sizes from 320 pixels wide, in the test machine's fonts. The dialogs, the dial and the roll's notes are tried at three, and nothing checks whether one note covers another.
 - That the cards, keys, offers and tap buttons fit a phone, at seven sizes, that the step buttons stay still, at seven, that the deck's buttons do, at nine, that How to play fits a laptop, at two, and that notices cover no control, at eleven. A browser without CSS anchor positioning gets its notices at a fixed place, which isn't tested.
 - That a link reads back as the same piece, and that an old link keeps its meaning. Sixty long ones are checked against what they played before picks followed their tiles.
-- That a MIDI file holds every note, at the time and for the length that it was played.
+- That a MIDI file strikes every note when it was played, sounds a pitch just while a key holds it, and never has one on twice in a channel.
 
 Sums of times, and a few indexes and conversions in the views, cuts, links and MIDI files, are checked as the page runs.
 

@@ -28,7 +28,8 @@ pub fn write(piece: Piece) -> List<u8> {
   chunk("MThd", header) + chunk("MTrk", track + end_of_track)
 }
 
-// A channel can't hold one pitch twice, so a tone ends if its pitch is struck again.
+// A channel can't hold one pitch twice, so a tone ends if its pitch is struck again. The new one
+// then lasts until the last key that holds that pitch is let go.
 fn tones(piece: Piece) -> List<Tone> {
   // While a key holds a note, its hand's channel is sounding that pitch.
   claim every chord in piece.chords {
@@ -39,14 +40,31 @@ fn tones(piece: Piece) -> List<Tone> {
     }
   }
 
+  held = piece.chords.flat_map(chord => chord.pitches.map(pitch => Tone {
+    hand: chord.handful.hand,
+    pitch,
+    start: chord.start,
+    end: chord.end else piece.time,
+  }))
+
   var found = List<Tone>(), latest = Map<(Hand, Pitch), Int>()
-  for chord in piece.chords {
-    hand = chord.handful.hand
-    for pitch in chord.pitches {
-      if latest.get((hand, pitch)) is some(i) { found[i].end = min(found[i].end, chord.start) }
-      latest[(hand, pitch)] = found.size
-      found.push(Tone { hand, pitch, start: chord.start, end: chord.end else piece.time })
+  for done, tone in held {
+    invariant every key, i in latest {
+      0 <= i < found.size and (found[i].hand, found[i].pitch) == key
     }
+
+    invariant every it in held[..done] {
+      every time in it.start..it.end { is_sounding(found, it.hand, it.pitch, time) }
+    }
+
+    var end = tone.end
+    if latest.get((tone.hand, tone.pitch)) is some(i) {
+      end = max(end, found[i].end)
+      found[i].end = min(found[i].end, tone.start)
+    }
+
+    latest[(tone.hand, tone.pitch)] = found.size
+    found.push(Tone { ..tone, end })
   }
 
   found
