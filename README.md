@@ -4,6 +4,7 @@ An instrument made of twelve note cards, which must all be played before any ret
 
     stet run --watch        # serves it at http://127.0.0.1:8080
     stet test --scripts     # needs Node 22.15 or later, and Chromium
+    stet build && SITE=site/tmp/site slow/metronome.mjs  # takes three minutes
     stet prove
     stet release --scripts  # writes the site to site/dist
 
@@ -117,6 +118,9 @@ Sound and crashes:
 - That a pointer, a finger or the keyboard makes the move that it should, and that the cards, tiles, dial and roll show what the rules give them, with the right words beside them. So are timing, playback, Undo, Back and keeping the piece in the address.
 - That stepping, listening and trying choices leave the piece alone, that stepping is silent, and that the page plays on from the cut, with its wait. So are the strip, the faint notes and where Listen begins.
 - That raising and lowering are greyed and do nothing during Listen, that the page gives them no time, and that a partner moves by the same semitone.
+- That a second finger does what a mouse does, and that a press on a button never deals. test/second_finger.mjs tries the controls of the page and both dialogs, at one size. test/stray_deals.mjs tries a grid of points on each control as the cards turn, at five sizes, and double clicks at two. Touch is emulated.
+- What Shift does with one hand and with two, on a US keyboard.
+- That the recording keeps time. test/timing.mjs plays the built page while it's kept busy, and slow/metronome.mjs plays it to a click for two minutes.
 - That a piece of 10,000 taps stays quick. test/long_piece.mjs times its steps, its keys and raising its deck in Chromium, at four taps a second. The roll takes longer to draw if there are many more than that.
 - The sound. test/sound.mjs plays the built page in Chromium and renders its audio into memory. It finds the dealt pitches there and no others, for all 60 pitches and each size of handful, and checks the damping, the level, the echo and the order in which a chord is rolled. It can't tell a note from an overtone of a lower one. Nobody has judged the tone by ear.
 - That no text runs out of its place, at nine window sizes from 320 pixels wide, in the test machine's fonts. The dialogs, the dial and the roll's notes are tried at three, and nothing checks whether one note covers another.
