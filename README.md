@@ -16,7 +16,7 @@ It's written in Stet, whose pages are experimental. It has only been tried in Ch
 
 - **Deal** by tapping the keys. Higher is a higher octave, and further right is a bigger handful: 1, 2, 3, 4 or 6 cards. Hold a key to let it ring, or slide for a run. The paper roll and the cards deal single cards, and the computer's keyboard works too. **Show me** plays a short study on your deck.
 - **Choose while a chord rings.** Every button, tile and switch works for another finger while a key is held. It acts when that finger lifts, unless it has slid off or moved more than 20 pixels.
-- **A press on a button never deals,** and nor does a double click or double tap on one that goes away. Once a button has gone or been covered, a press within **half a second and 40 pixels** of the click on it does nothing. Any other tap deals at once.
+- **A press on a button never deals,** and nor does a double click or double tap on one that goes away. Once a button has gone or been covered, a press within **half a second and 40 pixels** of the click on it deals nothing. Any other tap deals at once.
 - **Change decks** near the end of a pass, when four are offered: the original shifted, flipped, reversed, and both flipped and reversed. Pick one and play on, and it will begin where the pass ends.
 - **Raise the deck** or **Lower the deck** by a semitone, with the two buttons by its name or the up and down arrow keys. That works **only before a pass's first card**, and not during Listen. The deck keeps its kind and its tune, B goes up to C, and a partner changes to match. It takes back any pick, and while decks are offered, a tile or "Keep the same deck" replaces the moved deck. Otherwise that comes round again. It's silent, isn't a tap and takes none of the piece's time.
 - **Add a second hand** by picking a partner deck.

@@ -41,9 +41,12 @@ export async function open(site, path, width, height, isTouched) {
   const mouse = (type, point, clickCount, timestamp) =>
     tab.call("Input.dispatchMouseEvent", { type, ...point, button: "left", clickCount, timestamp })
 
-  // The page settles after each press, but is told that they were 50 ms apart.
+  // The page settles after each press. However long that takes, it's told that those of a double
+  // click were 50 ms apart, and any others a second.
+  let now = Date.now() / 1000
   const pressing = (types, send) => async (point, times = 1) => {
-    for (let count = 1, now = Date.now() / 1000; count <= times; count++, now += 0.05) {
+    now += 1
+    for (let count = 1; count <= times; count++, now += 0.05) {
       for (const type of types) await send(type, point, count, now)
       await settle()
     }
@@ -55,7 +58,7 @@ export async function open(site, path, width, height, isTouched) {
     names: () => tab.run(() => controls().map(nameOf)),
     middleOf: name => tab.run(name => middleOf(name), name),
     hold: point => touch("touchStart", point, 1),
-    tap: pressing(["touchStart", "touchEnd"], (type, point, _, now) => touch(type, point, 2, now)),
+    tap: pressing(["touchStart", "touchEnd"], (type, point) => touch(type, point, 2, now)),
     click: pressing(["mousePressed", "mouseReleased"], mouse),
   }
 }

@@ -1,6 +1,7 @@
 // Presses on buttons, tiles and switches, where the browser's own clicks don't do what was meant.
 // This listens to the whole window, so a control needs only its `on.click`.
 import browser
+import ./input_clock
 
 // The pads' keys are buttons too, but they hear pointers for themselves. A dialog counts because a
 // press outside it closes it.
@@ -30,12 +31,12 @@ var clicked_at = 0.0
 var has_missed = false
 
 // Whether a press on the keys, the paper or the cards was meant for them.
-pub fn may_deal(event: PointerEvent) -> Bool {
-  event.button == 0 and not is_stray(event.time_stamp)
-}
+pub fn may_deal(event: PointerEvent) -> Bool { event.button == 0 and not is_stray() }
 
-// Whether the latest press, at this time, is just the rest of a double click.
-fn is_stray(time: F64) -> Bool { @has_missed and time - @clicked_at <= double_click_time }
+// Whether the latest press is just the rest of a double click.
+fn is_stray() -> Bool {
+  @has_missed and input_clock.now() - @clicked_at <= double_click_time
+}
 
 task listen {
   window.on_pointerdown(event => begin(event), capture: true)
@@ -60,11 +61,10 @@ fn begin(event: browser.PointerEvent) {
 
 fn finish(event: browser.PointerEvent) {
   press = @presses.swap_remove(event.pointer_id) else return
-  now = window.performance.now()
-  if distance(press, event) > longest_tap or is_stray(now) { return }
-  (@last_click, @clicked_at, @has_missed) = (press, now, false)
-  gets_no_click = event.pointer_type == "touch" and @is_crowded
-  if gets_no_click and is_at(press.control, event.client_x, event.client_y) { click(press.control) }
+  if distance(press, event) > longest_tap { return }
+  needs_click = event.pointer_type == "touch" and @is_crowded and not is_stray()
+  (@last_click, @clicked_at) = (press, input_clock.now())
+  if needs_click and is_at(press.control, event.client_x, event.client_y) { click(press.control) }
 }
 
 action click(control: HTMLElement) {
@@ -73,9 +73,9 @@ action click(control: HTMLElement) {
   await control.click()
 }
 
+// The rest of a double click doesn't work another control either. `detail` counts the clicks.
 fn stop_if_stray(event: browser.PointerEvent) {
-  // A click from the keyboard has a `detail` of 0.
-  if event.detail > 0 and is_stray(window.performance.now()) {
+  if @has_missed and event.detail > 1 {
     event.stop_propagation()
     event.prevent_default()
   }

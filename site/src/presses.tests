@@ -203,3 +203,22 @@ test "a second finger on a dialog's writing leaves it open" {
   for target in ["Arrange", css("dialog h2")] { tap_with_second_finger(tab, target) }
   expect tab.count(css("dialog")) == 1 and is_ringing(tab)
 }
+
+test "on a phone, Close works at once, and a double click on it doesn't save the file that's under it" {
+  tab = open_touched(eight_taps, width: 390, height: 664)
+  save = tab.bounding_box("Save as MIDI")
+  tab.click("How to play")
+  expect tab.bounding_box("Close").overlaps(save)
+  tab.double_click("Close")
+  expect tab.count(css("dialog")) == 0 and tab.downloads().is_empty()
+}
+
+test "a finger picks a deck while a mouse or the keyboard holds the chord" {
+  is_mouse = each(true, false)
+  tab = open_touched(berg)
+  tab.press(";")
+  tab.hover(six_cards)
+  if is_mouse { tab.pointer_down() } else { tab.key_down(";") }
+  tab.tap(flipped)
+  expect tab.attribute(flipped, "aria-pressed") == "true" and is_ringing(tab)
+}
