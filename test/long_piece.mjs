@@ -3,6 +3,7 @@
 import assert from "node:assert/strict"
 import { after, test } from "node:test"
 import { start } from "./chromium.mjs"
+import { berg } from "./links.mjs"
 
 const site = await start()
 after(() => site.stop())
@@ -16,7 +17,7 @@ function longLink() {
     if (tap % 4 === 2) bytes.push(132 + (tap >> 2) % 4, 0, 0)
   }
 
-  return `/#7a269048b135${Buffer.from(bytes).toString("base64url")}`
+  return berg + Buffer.from(bytes).toString("base64url")
 }
 
 // This runs in the page. `time` gives the milliseconds until a key has sounded, and has shown.

@@ -1,10 +1,11 @@
 // Plays the built page in real time, and compares what it records with what was played.
 import assert from "node:assert/strict"
 import { setTimeout as sleep } from "node:timers/promises"
+import { berg } from "./links.mjs"
 
-// The times of a link's presses and lifts, in order.
-function stepTimes(fragment) {
-  const bytes = Buffer.from(fragment.slice("#7a269048b135".length), "base64url"), times = []
+// The times of the presses and lifts in a link on Berg's row, in order.
+function stepTimes(link) {
+  const bytes = Buffer.from(link.slice(berg.length), "base64url"), times = []
   for (let at = 0, time = 0; at < bytes.length; at += 3) {
     time += bytes.readUInt16BE(at + 1)
     if (bytes[at] < 120) times.push(time)
@@ -28,7 +29,7 @@ export async function perform(tab, events) {
 // The address can be a little behind, so this waits until it has `count` presses and lifts.
 export async function recorded(tab, count) {
   for (let tries = 0; ; tries++) {
-    const times = stepTimes(await tab.run(() => location.hash))
+    const times = stepTimes(await tab.run(() => location.pathname + location.hash))
     if (times.length === count || tries === 50) return times
     await sleep(200)
   }
@@ -48,7 +49,7 @@ export const keyTap = (from, to) => [["rawKeyDown", from], ["keyUp", to]]
 
 // Taps H every `gap` milliseconds, and holds it for 150.
 export async function playToClick(site, gap, taps) {
-  const tab = await site.open("/#7a269048b135", "")
+  const tab = await site.open(berg, "")
   const events = Array.from({ length: taps }, (_, i) => keyTap(i * gap, i * gap + 150)).flat()
   await perform(tab, events)
   assertOnTime(await recorded(tab, events.length), events.map(it => it.time))

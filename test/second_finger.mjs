@@ -3,6 +3,7 @@
 import assert from "node:assert/strict"
 import { after, test } from "node:test"
 import { start } from "./chromium.mjs"
+import { berg } from "./links.mjs"
 import { open } from "./pointers.mjs"
 
 const site = await start()
@@ -10,7 +11,7 @@ after(() => site.stop())
 
 // This has a partner and a pick, and its last three cards are still to be dealt. Its first chord is
 // held for eight seconds, so Listen stays there while a test looks.
-const nearlyOver = "/#7a269048b135fwAANgAANx9AcAAAcQAAcAAAcQAAGAAAGQAAhQAA"
+const nearlyOver = `${berg}fwAANgAANx9AcAAAcQAAcAAAcQAAGAAAGQAAhQAA`
 
 // `opener` is the button that opens a dialog, if there's to be one.
 async function openWithChordHeld(opener) {

@@ -4,13 +4,12 @@ import assert from "node:assert/strict"
 import { after, test } from "node:test"
 import { start } from "./chromium.mjs"
 import { hertz, peak, pitches, record, strength } from "./ear.mjs"
+import { berg } from "./links.mjs"
 
 const site = await start()
 after(() => site.stop())
 
-const berg = "/#7a269048b135"
-
-// These links each add one step to it.
+// These links each add one step to Berg's.
 const bergSpread = `${berg}gwAA`
 const bergWithReversal = `${berg}fwAA`
 

@@ -3,12 +3,12 @@
 import assert from "node:assert/strict"
 import { after, test } from "node:test"
 import { start } from "./chromium.mjs"
+import { berg } from "./links.mjs"
 import { open } from "./pointers.mjs"
 
 const site = await start()
 after(() => site.stop())
 
-const berg = "/#7a269048b135"
 const twoTaps = `${berg}NgAANwGQNgAANx9A`
 const twoHands = `${berg}fwAA${"NgAANwGQ".repeat(4)}`
 

@@ -2,6 +2,7 @@
 // Checks that the recording keeps time. A page test can't, since its clock stands still in a handler.
 import { after, test } from "node:test"
 import { start } from "./chromium.mjs"
+import { berg } from "./links.mjs"
 import { open } from "./pointers.mjs"
 import { assertOnTime, keyTap, perform, playToClick, recorded } from "./recording.mjs"
 
@@ -45,7 +46,7 @@ function keepBusy() {
 
 for (const [i, [way, [part, tapAt]]] of Object.entries(ways).entries()) {
   test(`on a busy page, ${way} is recorded as it was played, across a cut and a new take`, async () => {
-    const tab = await open(site, "/#7a269048b135", 1366, 768, false), draw = drawing(1234567 + i)
+    const tab = await open(site, berg, 1366, 768, false), draw = drawing(1234567 + i)
     const tap = tapAt(await tab.run(part => {
       const { x, y } = all(part)[0].getBoundingClientRect()
       return { x: x + 20, y: y + 20 }

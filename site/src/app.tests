@@ -1,5 +1,5 @@
 import test_tabs { BoundingBox, BrowserTab, css, open_tab }
-import ./helpers { Silence, cards, deal, heard, is_inside }
+import ./helpers { Silence, cards, deal, heard, is_inside, webern }
 
 with test_tabs, Speaker = Silence {}
 
@@ -113,7 +113,7 @@ test "nothing is cut off, and the keys stay put as a partner joins and offers co
     (1120, 760),
     (1366, 650),
   )
-  tab = open_tab("/#ba2376845019")
+  tab = open_tab(webern)
   tab.set_reduced_motion(true)
   tab.set_frame_rate(5)
   tab.resize(width, height)
@@ -153,7 +153,7 @@ fn fit(tab: BrowserTab, texts: Str, places: Str) -> Bool {
 test "the writing fits in the dialogs, on the dial and on each of the roll's notes" {
   set_time_limit(120s)
   (width, height) = each((320, 640), (740, 360), (1366, 650))
-  tab = open_tab("/#ba2376845019")
+  tab = open_tab(webern)
   tab.set_reduced_motion(true)
   tab.set_frame_rate(5)
   tab.resize(width, height)

@@ -1,19 +1,21 @@
+// What the page tests share.
 import test_tabs { BoundingBox, BrowserTab, css, wait }
 import ./audio/speaker { Speaker }
-import ./rules/link
+import ./rules/examples
 import ./rules/midi
 import ./rules/piece { Key }
 import ./rules/pitch { Pitch }
 
-// G B♭ D F♯ A C, E A♭ B C♯ E♭ F.
-pub const berg = "/#7a269048b135"
+// rules/examples.tests says what these four hold.
+pub const berg = "/#{examples.berg_link}"
+pub const schoenberg = "/#{examples.schoenberg_link}"
+pub const webern = "/#{examples.webern_link}"
+pub const eight_taps = "/#{examples.eight_taps_link}"
 
-// B♭ F C B A F♯, C♯ E♭ G A♭ D E.
-pub const schoenberg = "/#a50b96137824"
-
-// Three passes on Berg's row, with a tap each second. The fourth is held for two and a half.
-pub const eight_taps =
-  "{berg}NgAANwGQGgJYGwGQhQAAGAJYGQGQMgJYBgPoBwGQEAJYEQGQMwBkGAH0GQGQhgAABgJYBwGQ"
+// These are from before picks followed their tiles. The first pins Flipped at the ninth card, and
+// the second goes on for two more taps, into the next pass.
+pub const old_pick = "{berg}NgAANwHbGAATGQFhfAAA"
+pub const old_piece = "{old_pick}GAKTGQFhGAAgGQE4"
 
 // Presses each of the keys, such as "h k [", in turn.
 pub fn play(tab: BrowserTab, keys: Str) {
@@ -43,7 +45,7 @@ pub fn midi_file(tab: BrowserTab) -> List<u8> {
 // The chords in the address, such as "G4 B♭4 0-400". The MIDI file has to be of the same piece.
 pub fn saved(tab: BrowserTab) -> List<Text> {
   wait(500ms)
-  kept = link.read(tab.address().cut('#').1 else "") else panic("the address holds a piece")
+  kept = examples.piece_in(tab.address().cut('#').1 else "")
   expect midi_file(tab) == midi.write(kept)
   kept.chords.map(it => "{it.pitches.map(pitch.name).join(" ")} {it.start}-{it.end else -1}")
 }

@@ -1,6 +1,6 @@
 import test_tabs { BoundingBox, BrowserTab, css, open_blank_tab }
 import ./audio/speaker { Speaker }
-import ./helpers { Silence, berg, is_inside, place, play }
+import ./helpers { Silence, berg, is_inside, old_piece, place, play, webern }
 
 // A click would scroll to its target, so these tests play from the keyboard.
 with test_tabs, Speaker = Silence {}
@@ -66,9 +66,6 @@ const other_phones: List<Screen> = [
   Screen { width: 932, height: 430 },
 ]
 
-// Webern's row has a partner of every kind, and so the longest titles.
-const webern = "/#ba2376845019"
-
 test "on any phone, the instrument stays in view and in place all through a piece" {
   set_time_limit(120s)
   screen = each(phones + other_phones)
@@ -88,8 +85,6 @@ test "on any phone, the instrument stays in view and in place all through a piec
 
 const controls = ":is(button, label, .tile):not(.toast *)"
 
-const music = "{berg}NgAANwHbGAATGQFhfAAAGAKTGQFhGAAgGQE4"
-
 fn count_covered(tab: BrowserTab, selector: Str = controls) -> Int {
   if not tab.is_visible(css(".toast")) { return 0 }
 
@@ -108,7 +103,7 @@ test "on a phone, a notice covers no control and moves none, and its own button 
   tab.click("Shuffle")
   expect tab.is_visible("Started a new piece.")
   expect count_covered(tab) == 0 and tab.bounding_boxes(lasting) == places
-  tab.visit(music)
+  tab.visit(old_piece)
   expect tab.is_visible("This link holds a piece of music.")
   expect count_covered(tab) == 0 and tab.bounding_boxes(lasting) == places
   expect tab.bounding_boxes(css(".toast")).all(notice => is_in_view(notice, screen))
@@ -187,7 +182,7 @@ test "the deck's buttons are big enough, stay still as its name changes, and are
   screen = each(phones + other_phones[..1] + windows + [Screen { width: 560, height: 360 }])
   tab = open_on(screen, webern)
   play(tab, "h shift+s h shift+s")
-  tab.visit(music)
+  tab.visit(old_piece)
   play(tab, "[ [")
   buttons = css(".deck-buttons button")
   places = tab.bounding_boxes(buttons)
@@ -211,7 +206,7 @@ test "the deck's buttons are big enough, stay still as its name changes, and are
 
 test "a laptop's window shows the whole page, with the timeline" {
   screen = each(Screen { width: 1280, height: 590 }, Screen { width: 1440, height: 760 })
-  tab = open_on(screen, music, is_touched: false)
+  tab = open_on(screen, old_piece, is_touched: false)
   expect obstacles(tab, screen) == []
   expect tab.bounding_boxes(css(".timeline, .panel")).all(box => is_in_view(box, screen))
 }

@@ -2,7 +2,7 @@ import random
 import test_tabs { BrowserTab, css, open_tab, wait }
 import ./audio/speaker { Speaker }
 import ./helpers {
-  Silence, berg, cards, deal, eight_taps, headings, heard, midi_file, place, play, saved,
+  Silence, berg, cards, deal, eight_taps, headings, heard, midi_file, old_piece, place, play, saved,
   schoenberg,
 }
 
@@ -192,7 +192,7 @@ test "going back brings back a partner that had left" {
 }
 
 test "an old link's pick stays pinned when the taps after it are played again" {
-  tab = open(address: "{berg}NgAANwHbGAATGQFhfAAAGAKTGQFhGAAgGQE4")
+  tab = open(address: old_piece)
   play(tab, "backspace backspace h h h")
   wait(500ms)
   for _ in 0..2 {

@@ -1,4 +1,4 @@
-import ./helpers { berg }
+import ./examples { berg }
 
 fn spelled(form: Form) -> Text { note.names(berg().transformed(form).notes) }
 

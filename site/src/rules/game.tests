@@ -1,4 +1,4 @@
-import ./helpers { berg, schoenberg }
+import ./examples { berg, schoenberg, webern }
 
 fn deal_singly(edit game: Game, taps: Int) {
   for _ in 0..taps { _ = game.deal(:main, 1) }
@@ -92,8 +92,7 @@ test "the deck doesn't move once either hand has dealt, and a pick stays" {
 }
 
 test "every kind of partner moves with the main deck" (seed: Int, directions: List<Direction>) {
-  webern = Deck.of([11, 10, 2, 3, 7, 6, 8, 4, 5, 0, 1, 9]) else panic("Webern's row is a deck")
-  var game = Game(each(webern, deck.shuffled(seed)))
+  var game = Game(each(webern(), deck.shuffled(seed)))
   game.invite(each(Kind.all))
   for direction in directions {
     before = copy game.round

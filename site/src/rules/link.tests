@@ -1,7 +1,5 @@
 import sha256
-import ./helpers { berg }
-
-const berg_digits = "7a269048b135"
+import ./examples { berg, berg_link, piece_in, schoenberg_link, webern_link }
 
 test "a piece reads back as it was, with any held keys let go" (seed: Int, steps: List<Step>) {
   var piece = Piece(deck.shuffled(seed))
@@ -22,7 +20,7 @@ test "the text of a link is fixed" {
   piece.apply(Step { move: :voice(:spread) })
 
   // The bytes are 24 0 0, 25 1 244, 127 0 0 and 131 0 0.
-  expect write(piece) == "{berg_digits}GAAAGQH0fwAAgwAA"
+  expect write(piece) == "{berg_link}GAAAGQH0fwAAgwAA"
 }
 
 test "every move keeps the number that it has in links" {
@@ -50,7 +48,7 @@ test "every move keeps the number that it has in links" {
 test "a link goes on picking the same decks" {
   steps = "NgAANgAAegAANgAANgAAfAAANgAANgAAfgAANgAANgAAgAAAewAANgAAcgAANgAAcgAAfAAA"
     + "fQAANgAAcgAANgAAcgAAgAAAgQAANgAAcgAANgAAcgAAegAAfwAANgAAcgAANgAAcgAAfgAA"
-  piece = read("ba2376845019{steps}") else panic("the link is whole")
+  piece = piece_in(webern_link + steps)
   titles = piece.game.finished.map(round => {
     partner = round.second?.form.title() else "alone"
     "{round.main.form.title()} | {partner}"
@@ -85,8 +83,8 @@ fn old_steps(seed: Int) -> Text {
 test "sixty long links play the pitches that they did when they were made" {
   var pitches = List<u8>()
   for seed in 1..=60 {
-    digits = [berg_digits, "a50b96137824", "ba2376845019"][seed % 3]
-    piece = read(digits + old_steps(seed)) else panic("the link is whole")
+    digits = [berg_link, schoenberg_link, webern_link][seed % 3]
+    piece = piece_in(digits + old_steps(seed))
     for chord in piece.chords { pitches += chord.pitches.map(sounded => u8(sounded)) }
   }
 
@@ -94,10 +92,10 @@ test "sixty long links play the pitches that they did when they were made" {
 }
 
 test "a link that was cut short keeps its whole steps" {
-  expect read("{berg_digits}GAAAGQH0GA")?.chords.size == 1
+  expect read("{berg_link}GAAAGQH0GA")?.chords.size == 1
 }
 
 test "a damaged link is refused" {
   expect read(each("", "7a269048b13", "7a269048b133", "7a269048b13c", "♭♭♭♭♭")) is none
-  expect read(berg_digits + each("G!AA", "_wAA", "GP__")) is none
+  expect read(berg_link + each("G!AA", "_wAA", "GP__")) is none
 }

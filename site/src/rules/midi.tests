@@ -1,6 +1,5 @@
 import codec
-import ./helpers { berg }
-import ./link
+import ./examples { berg, berg_link, eight_taps, piece_in }
 import ./piece { Key, Step, Wait }
 
 fn piece_of(steps: [Step]) -> Piece {
@@ -112,19 +111,18 @@ fn is_on(all: [Tone], like: Tone, time: Int) -> Bool {
   all.any(it => it.hand == like.hand and it.pitch == like.pitch and it.start <= time < it.end)
 }
 
-fn tones_of_f(address: Str) -> List<(Int, Int)> {
-  piece = link.read(address) else panic("the link is whole")
+fn tones_of_f(text: Str) -> List<(Int, Int)> {
+  piece = piece_in(text)
   played_back(write(piece)).filter(tone => tone.pitch == 65).map(tone => (tone.start, tone.end))
 }
 
 test "a held F lasts through a short tap of the same F, and a long tap outlasts it" {
-  chord = "7a269048b135NgAANwGQGAJYGQGQGAJYhgAABAPo"
+  chord = "{berg_link}NgAANwGQGAJYGQGQGAJYhgAABAPo"
   expect tones_of_f("{chord}BQBkGQds") == [(2000, 3000), (3000, 5000)]
   expect tones_of_f("{chord}GQfQBQPo") == [(2000, 3000), (3000, 6000)]
 }
 
 test "a piece that strikes no held pitch again has the file that it always had" {
-  sample = "7a269048b135NgAANwGQGgJYGwGQhQAAGAJYGQGQMgJYBgPoBwGQEAJYEQGQMwBkGAH0GQGQhgAABgJYBwGQ"
   file: List<Text> = [
     "4d546864000000060000000101f44d54726b000000da009043500090465000903e5000904250009045500090",
     "3c5083108043000080460000803e00008042000080450000803c008458904c5000905050009053508310804c",
@@ -133,5 +131,5 @@ test "a piece that strikes no held pitch again has the file that it always had" 
     "648029000080260000802e0000802a0000802700008024008374904750009045500090435083108047000080",
     "4500008043008458905350831080530000ff2f00",
   ]
-  expect link.read(sample).map(piece => codec.hex(write(piece))) == file.join("")
+  expect codec.hex(write(eight_taps())) == file.join("")
 }

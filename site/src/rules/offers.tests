@@ -1,4 +1,4 @@
-import ./helpers { berg }
+import ./examples { berg }
 
 fn summary(offer: Offer) -> Text {
   "{offer.form.title()}: {note.names(offer.deck.notes[..offer.link])}"

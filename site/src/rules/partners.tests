@@ -1,5 +1,5 @@
 import ./note
-import ./helpers { schoenberg }
+import ./examples { schoenberg }
 
 fn summary(partner: Partner) -> Text {
   "{partner.form.title()}: {note.names(partner.deck.notes[..6])}"

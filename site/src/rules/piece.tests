@@ -1,4 +1,4 @@
-import ./helpers { berg }
+import ./examples { berg }
 
 const single = Key { hand: :main, count: 1, octave: 5 }
 const triad = Key { hand: :main, count: 3, octave: 3 }

@@ -1,12 +1,7 @@
-import ./piece { Key }
-import ./link
 import ./deck
-
-// The ticket's piece: three passes, and a low fourth tap that's held through the fifth and sixth.
-fn eight_taps() -> Piece {
-  text = "7a269048b135NgAANwGQGgJYGwGQhQAAGAJYGQGQMgJYBgPoBwGQEAJYEQGQMwBkGAH0GQGQhgAABgJYBwGQ"
-  link.read(text) else panic("the link is whole")
-}
+import ./examples { eight_taps }
+import ./link
+import ./piece { Key }
 
 test "each stride goes a tap or a pass, and stops at the ends" {
   chords = eight_taps().chords

@@ -1,5 +1,5 @@
 import ./form { Form }
-import ./helpers { schoenberg }
+import ./examples { schoenberg }
 
 fn solo() -> Round { Round(Pass(Form {}, schoenberg())) }
 

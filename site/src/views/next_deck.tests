@@ -1,6 +1,6 @@
 import test_tabs { BrowserTab, css, open_tab, wait }
 import ../audio/speaker { Speaker }
-import ../helpers { Silence, berg, cards, deal, heard }
+import ../helpers { Silence, berg, cards, deal, heard, old_pick, old_piece }
 
 with test_tabs, Speaker = Silence {}
 
@@ -134,11 +134,8 @@ test "a tile that shows the deck in play is marked only if it's picked" {
   expect picked(tab) == []
 }
 
-// This link is from before picks followed their tiles. It picks Flipped at the ninth card.
-const old_pick = "{berg}NgAANwHbGAATGQFhfAAA"
-
 test "an old link keeps its music, and can be played on from and shared" {
-  tab = open_tab("{old_pick}GAKTGQFhGAAgGQE4")
+  tab = open_tab(old_piece)
   tab.set_frame_rate(2)
   expect heading(tab) == "Pass 2 Flipped, up 4 3 of 12 dealt"
   tab.click("Listen")

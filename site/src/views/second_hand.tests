@@ -1,6 +1,6 @@
 import test_tabs { BrowserTab, css, open_tab }
 import ../audio/speaker { Speaker }
-import ../helpers { Silence, berg, cards, deal, heard, schoenberg }
+import ../helpers { Silence, berg, cards, deal, heard, schoenberg, webern }
 
 with test_tabs, Speaker = Silence {}
 
@@ -78,8 +78,7 @@ test "a key is let go even if its pad leaves while it's held" {
 }
 
 test "each tile shows the six cards that it lays out and plays, also after a change of deck" {
-  // Webern's row has a partner of every kind.
-  tab = open_tab("/#ba2376845019")
+  tab = open_tab(webern)
   for _ in 0..2 { deal(tab, 6) }
   tab.click(css(".offers button:nth-child(4)"))
   first_six = ":nth-child(-n + 6)"
@@ -173,7 +172,7 @@ test "a tile says that it's named from the main deck, and its row from the origi
 test "each tile's name is one line, and is clear of the tile's top edge" {
   set_time_limit(120s)
   (width, height) = each((320, 640), (640, 360), (1120, 760), (1366, 650))
-  tab = open_tab(each(berg, "/#ba2376845019"))
+  tab = open_tab(each(berg, webern))
   tab.resize(width, height)
   tiles = tab.bounding_boxes(css(".partners .tile"))
   for i, name in tab.bounding_boxes(css(".partners strong")) {
