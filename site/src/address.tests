@@ -1,7 +1,7 @@
 import random
 import test_tabs { BrowserTab, css, open_tab, wait }
 import ./audio/speaker { Speaker }
-import ./helpers { Silence, berg, cards, deal, heard, schoenberg }
+import ./helpers { Silence, berg, cards, deal, heard, open, schoenberg }
 import ./rules/piece { Piece }
 import ./rules/pitch
 
@@ -76,8 +76,7 @@ test "an Undo is saved, even to a piece with the same deck and as many steps" {
 }
 
 test "a reload in the middle of steady playing keeps what was played" {
-  tab = open_tab(berg)
-  tab.set_frame_rate(2)
+  tab = open(berg)
   for _ in 0..10 {
     tab.press("h")
     wait(300ms)
@@ -97,8 +96,7 @@ fn saved(tab: BrowserTab) -> Piece {
 test "whatever the rhythm, each chord is in the address within half a second" {
   set_time_limit(120s)
   longest_gap = each(50, 350, 900)
-  tab = open_tab(berg)
-  tab.set_frame_rate(2)
+  tab = open(berg)
   var generator = random.new(longest_gap), struck_at = List<Int>(), now = 0
   for _ in 0..24 {
     tab.press(["h", "p", "shift+p", "right"][generator.below(4)])
@@ -137,8 +135,7 @@ test "however a piece that was played or arranged is replaced, Back returns to i
   set_time_limit(120s)
   exit = each(Exit.all)
   is_played = each(true, false)
-  tab = open_tab(schoenberg)
-  tab.set_frame_rate(2)
+  tab = open(schoenberg)
   tab.press("h")
   first = on_show(tab)
   tab.click("Arrange")

@@ -1,5 +1,5 @@
 // What the page tests share.
-import test_tabs { BoundingBox, BrowserTab, css, wait }
+import test_tabs { BoundingBox, BrowserTab, css, open_blank_tab, wait }
 import ./audio/speaker { Speaker }
 import ./rules/examples
 import ./rules/midi
@@ -16,6 +16,24 @@ pub const eight_taps = "/#{examples.eight_taps_link}"
 // the second goes on for two more taps, into the next pass.
 pub const old_pick = "{berg}NgAANwHbGAATGQFhfAAA"
 pub const old_piece = "{old_pick}GAKTGQFhGAAgGQE4"
+
+// A screen is a touch screen unless it says otherwise, since Stet's look gives those larger
+// controls. Its animations are off, so that what's measured is at rest.
+pub data Screen { width: Int, height: Int, is_touched: Bool = true, is_animated: Bool = false }
+
+// Opens a tab that draws only two frames a second, which keeps a long test quick.
+pub fn open(address: Str, screen: Screen? = none) -> BrowserTab {
+  tab = open_blank_tab()
+  if screen?.is_touched == true { tab.add_touch_screen() }
+  tab.visit(address)
+  tab.set_frame_rate(2)
+  if screen is some(Screen { width, height, is_animated, .. }) {
+    tab.set_reduced_motion(not is_animated)
+    tab.resize(width, height)
+  }
+
+  tab
+}
 
 // Presses each of the keys, such as "h k [", in turn.
 pub fn play(tab: BrowserTab, keys: Str) {

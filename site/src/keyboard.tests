@@ -1,6 +1,6 @@
-import test_tabs { BrowserTab, css, open_tab }
+import test_tabs { css, open_tab }
 import ./audio/speaker { Speaker }
-import ./helpers { Silence, berg, cards, heard, play, schoenberg }
+import ./helpers { Silence, berg, cards, heard, open, play, schoenberg }
 
 with test_tabs, Speaker = Silence {}
 
@@ -141,16 +141,10 @@ test "with two hands, keys that are pressed over a bass note deal, until Shift i
   expect tab.is_visible("Started a new piece.")
 }
 
-fn open_with_two_hands() -> BrowserTab {
-  tab = open_tab(berg)
-  tab.set_frame_rate(2)
-  tab.press("shift+p")
-  tab
-}
-
 test "with two hands and Shift held, every key plays the one that's marked with it, or with ⇧ and it" {
   set_time_limit(120s)
-  tab = open_with_two_hands()
+  tab = open(berg)
+  tab.press("shift+p")
   marks = tab.texts(css(".letter"))
   tab.key_down("shift")
   for key in "zxcvbnm,./asdfghjkl;qwertyuiop1234567890".chars {
@@ -177,7 +171,8 @@ test "a command on a playing key deals only if a card was dealt during that pres
     ("+ h ~", false),
     ("h + l", false),
   )
-  tab = open_with_two_hands()
+  tab = open(berg)
+  tab.press("shift+p")
   for step in before.words() {
     match step {
       "+" => tab.key_down("shift")
@@ -196,7 +191,8 @@ test "a command on a playing key deals only if a card was dealt during that pres
 }
 
 test "a bass note that's held with Shift spoils no other command" {
-  tab = open_with_two_hands()
+  tab = open(berg)
+  tab.press("shift+p")
   play(tab, "; g g")
   for key in ["shift", "b"] { tab.key_down(key) }
   tab.press("up")
@@ -210,7 +206,8 @@ test "a bass note that's held with Shift spoils no other command" {
 }
 
 test "keys go on dealing when the second hand leaves during a press of Shift" {
-  tab = open_with_two_hands()
+  tab = open(berg)
+  tab.press("shift+p")
   play(tab, "; g g shift+p")
   for key in ["shift", "b"] { tab.key_down(key) }
   play(tab, "s h")

@@ -1,28 +1,15 @@
-import test_tabs { BoundingBox, BrowserTab, css, open_blank_tab }
+import test_tabs { BoundingBox, BrowserTab, css }
 import ./audio/speaker { Speaker }
-import ./helpers { Silence, berg, is_inside, old_piece, place, play, webern }
+import ./helpers { Screen, Silence, berg, is_inside, old_piece, open, place, play, webern }
 
 // A click would scroll to its target, so these tests play from the keyboard.
 with test_tabs, Speaker = Silence {}
-
-data Screen { width: Int, height: Int }
 
 const phones: List<Screen> = [
   Screen { width: 844, height: 390 },
   Screen { width: 390, height: 664 },
   Screen { width: 360, height: 640 },
 ]
-
-// Stet's look gives a touch screen larger controls.
-fn open_on(screen: Screen, address: Str, is_touched: Bool = true) -> BrowserTab {
-  tab = open_blank_tab()
-  if is_touched { tab.add_touch_screen() }
-  tab.visit(address)
-  tab.set_reduced_motion(true)
-  tab.set_frame_rate(2)
-  tab.resize(screen.width, screen.height)
-  tab
-}
 
 fn is_in_view(box: BoundingBox, screen: Screen) -> Bool {
   is_inside(box, BoundingBox {
@@ -50,9 +37,9 @@ fn obstacles(tab: BrowserTab, screen: Screen) -> List<Text> {
 
 test "on a phone, the cards, the keys and the open offers are in view together" {
   set_time_limit(120s)
-  screen = each(phones)
+  screen = Screen { ..each(phones), is_touched: each(true, false) }
   hands = each(1, 2)
-  tab = open_on(screen, berg, is_touched: each(true, false))
+  tab = open(berg, screen: screen)
   play(tab, if hands == 1 { "; k" } else { "shift+p ; g k" })
   expect tab.count(css(".deck li")) == 12 * hands and tab.count(css(".keys button")) == 25 * hands
   expect tab.count(css(".offers button")) == 4
@@ -69,7 +56,7 @@ const other_phones: List<Screen> = [
 test "on any phone, the instrument stays in view and in place all through a piece" {
   set_time_limit(120s)
   screen = each(phones + other_phones)
-  tab = open_on(screen, webern)
+  tab = open(webern, screen: screen)
   places = tab.bounding_boxes(css(".stage, .offers .tile"))
 
   // Offers open, a deck and a late partner are picked, and two hands go on to another pick.
@@ -95,8 +82,8 @@ fn count_covered(tab: BrowserTab, selector: Str = controls) -> Int {
 
 test "on a phone, a notice covers no control and moves none, and its own button works" {
   set_time_limit(120s)
-  screen = each(phones)
-  tab = open_on(screen, berg, is_touched: each(true, false))
+  screen = Screen { ..each(phones), is_touched: each(true, false) }
+  tab = open(berg, screen: screen)
   play(tab, "; k")
   lasting = css(".masthead :is(button, label), .keys button, .offers .tile")
   places = tab.bounding_boxes(lasting)
@@ -121,11 +108,12 @@ const windows: List<Screen> = [
   Screen { width: 1280, height: 500 },
 ]
 
+fn with_mouse(screen: Screen) -> Screen { Screen { ..screen, is_touched: false } }
+
 test "no notice covers a control, in a pile, on a scrolled page or by a dialog" {
   set_time_limit(120s)
-  screen = each(phones + other_phones + windows)
-  is_touched = if windows.has(screen) { each(true, false) } else { true }
-  tab = open_on(screen, "/#777777777777", is_touched: is_touched)
+  screen = each(phones + other_phones + windows + windows.map(with_mouse))
+  tab = open("/#777777777777", screen: screen)
   for keys in ["", "h shift+s", "h shift+s", "h shift+s", "shift+p ; g k left"] {
     play(tab, keys)
     expect count_covered(tab) == 0
@@ -152,7 +140,7 @@ test "on a phone, an earlier place has its offers and tap buttons in view, clear
   set_time_limit(120s)
   screen = each(phones)
   hands = each(1, 2)
-  tab = open_on(screen, berg)
+  tab = open(berg, screen: screen)
   play(tab, if hands == 1 { "; k k h h" } else { "shift+p ; g k k g h h" })
   for _ in 0..3 { tab.tap("Back a tap") }
   expect tab.count(css(".keys button")) == 25 * hands and tab.count(css(".offers button")) == 4
@@ -166,7 +154,7 @@ test "on a phone, an earlier place has its offers and tap buttons in view, clear
 test "the step buttons stay still as partners, picks and offers come and go" {
   set_time_limit(120s)
   screen = each(phones + other_phones[..1] + windows[..2] + [Screen { width: 1366, height: 650 }])
-  tab = open_on(screen, webern)
+  tab = open(webern, screen: screen)
   play(tab, "; k left shift+p k ; g k left shift+p shift+p shift+p shift+p ; g h")
   buttons = css(".timeline > button, .taps button")
   places = tab.bounding_boxes(buttons)
@@ -180,7 +168,7 @@ test "the step buttons stay still as partners, picks and offers come and go" {
 test "the deck's buttons are big enough, stay still as its name changes, and are clear of all else" {
   set_time_limit(120s)
   screen = each(phones + other_phones[..1] + windows + [Screen { width: 560, height: 360 }])
-  tab = open_on(screen, webern)
+  tab = open(webern, screen: screen)
   play(tab, "h shift+s h shift+s")
   tab.visit(old_piece)
   play(tab, "[ [")
@@ -205,15 +193,17 @@ test "the deck's buttons are big enough, stay still as its name changes, and are
 }
 
 test "a laptop's window shows the whole page, with the timeline" {
-  screen = each(Screen { width: 1280, height: 590 }, Screen { width: 1440, height: 760 })
-  tab = open_on(screen, old_piece, is_touched: false)
+  screen =
+    with_mouse(each(Screen { width: 1280, height: 590 }, Screen { width: 1440, height: 760 }))
+  tab = open(old_piece, screen: screen)
   expect obstacles(tab, screen) == []
   expect tab.bounding_boxes(css(".timeline, .panel")).all(box => is_in_view(box, screen))
 }
 
 test "a laptop's window shows all of How to play" {
-  screen = each(Screen { width: 1040, height: 680 }, Screen { width: 1366, height: 650 })
-  tab = open_on(screen, berg, is_touched: false)
+  screen =
+    with_mouse(each(Screen { width: 1040, height: 680 }, Screen { width: 1366, height: 650 }))
+  tab = open(berg, screen: screen)
   play(tab, "?")
   dialog = tab.bounding_box(css("dialog"))
   expect is_in_view(dialog, screen)

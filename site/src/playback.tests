@@ -1,5 +1,5 @@
 import test_tabs { BrowserTab, css, open_tab, wait }
-import ./helpers { Silence, berg, cards, deal, eight_taps, heard }
+import ./helpers { Silence, berg, cards, deal, eight_taps, heard, open }
 
 with test_tabs, Speaker = Silence {}
 
@@ -76,8 +76,7 @@ test "a playback changes deck and takes a partner where the player did" {
 
 test "Show me plays a study on this deck, and leaves the piece untouched" {
   set_time_limit(120s)
-  tab = open_tab(berg)
-  tab.set_frame_rate(2)
+  tab = open(berg)
   tab.click("Show me")
   wait(1s)
   expect heard() == ["G4", "B♭4", "D5"]
@@ -110,8 +109,7 @@ test "stopping damps every key that the playback is holding" {
 }
 
 test "a recording starts at its first note, and cuts a wait with a key held to eight seconds" {
-  tab = open_tab(berg)
-  tab.set_frame_rate(2)
+  tab = open(berg)
   wait(3s)
   tab.key_down("h")
   wait(20s)
@@ -122,8 +120,7 @@ test "a recording starts at its first note, and cuts a wait with a key held to e
 
 test "a friend with the link hears just what was played, through every kind of move" {
   set_time_limit(120s)
-  tab = open_tab(berg)
-  tab.set_frame_rate(2)
+  tab = open(berg)
   for key in ["h", "p", "c", "right", "right", "m", "shift+p", "g", "k"] { tab.press(key) }
   tab.click("Spread chords")
   for key in ["o", "p", "s", "left", "b", "shift+p", "9", "h"] { tab.press(key) }
@@ -138,8 +135,7 @@ test "a friend with the link hears just what was played, through every kind of m
 
 test "every way of taking the piece gives a chord that's still held its length" {
   button = each("Listen", "Copy link", "Save as MIDI")
-  tab = open_tab(berg)
-  tab.set_frame_rate(2)
+  tab = open(berg)
   tab.key_down("z")
   wait(1s)
   tab.key_down("k")
@@ -161,15 +157,9 @@ test "every way of taking the piece gives a chord that's still held its length" 
 
 const low_chord = "F2 D2 B♭2 F♯2 E♭2 C2"
 
-fn at_place(keys: Str) -> BrowserTab {
-  tab = open_tab(eight_taps)
-  tab.set_frame_rate(2)
-  helpers.play(tab, keys)
-  tab
-}
-
 test "at an earlier place, Listen begins at once with the next tap, and comes back there" {
-  tab = at_place("[ [")
+  tab = open(eight_taps)
+  helpers.play(tab, "[ [")
   tab.click("Listen")
   expect heard() == [low_chord] and tab.is_visible("0:03 of 0:07") and tab.is_disabled("End here")
   for tap in 5..=8 {
@@ -187,7 +177,8 @@ test "at an earlier place, Listen begins at once with the next tap, and comes ba
 }
 
 test "a chord that's held at the place isn't struck, and Stop comes back there" {
-  tab = at_place("[ [ shift+backspace shift+l")
+  tab = open(eight_taps)
+  helpers.play(tab, "[ [ shift+backspace shift+l")
   expect heard() == ["A♭5"]
   wait(1500ms)
   tab.click("Stop")
@@ -197,7 +188,8 @@ test "a chord that's held at the place isn't struck, and Stop comes back there" 
 test "a step stops Listen, and counts from the last tap heard" {
   (key, tap, next) =
     each(("backspace", 4, "A♭"), ("shift+backspace", 6, "B"), ("[", 3, "F"), ("]", 7, "B"))
-  tab = at_place("shift+l")
+  tab = open(eight_taps)
+  helpers.play(tab, "shift+l")
   expect heard() == ["G4 B♭4 D4 F♯4 A4 C4"]
   wait(4500ms)
   tab.press(key)
@@ -208,7 +200,8 @@ test "a step stops Listen, and counts from the last tap heard" {
 }
 
 test "a tap stops Listen and deals at the place, where what was tried is forgotten" {
-  tab = at_place("[ [ right shift+l")
+  tab = open(eight_taps)
+  helpers.play(tab, "[ [ right shift+l")
   wait(2500ms)
   tab.press("k")
   wait(5s)

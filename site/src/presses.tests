@@ -1,18 +1,12 @@
-import test_tabs { BrowserTab, css, open_blank_tab, open_tab, wait }
+import test_tabs { BrowserTab, css, wait }
 import ./audio/speaker { Speaker }
-import ./helpers { Silence, berg, eight_taps, headings, heard, place }
+import ./helpers { Screen, Silence, berg, eight_taps, headings, heard, open, place }
 
 with test_tabs, Speaker = Silence {}
 
-fn open_touched(address: Str, width: Int = 1024, height: Int = 768) -> BrowserTab {
-  tab = open_blank_tab()
-  tab.add_touch_screen()
-  tab.visit(address)
-  tab.set_reduced_motion(true)
-  tab.set_frame_rate(2)
-  tab.resize(width, height)
-  tab
-}
+const phone = Screen { width: 390, height: 664 }
+const tablet = Screen { width: 1024, height: 768 }
+const laptop = Screen { width: 1366, height: 768, is_touched: false, is_animated: true }
 
 const six_cards = "Main hand: 6 cards, octave 4"
 const flipped = css(".offers .tile:nth-child(2)")
@@ -37,8 +31,7 @@ fn is_ringing(tab: BrowserTab) -> Bool { tab.count(css(".chord.held")) == 1 }
 
 test "a second finger picks a deck while the last chord rings" {
   set_time_limit(120s)
-  (width, height) = each((390, 664), (844, 390), (1024, 768))
-  tab = open_touched(berg, width: width, height: height)
+  tab = open(berg, screen: each(phone, Screen { width: 844, height: 390 }, tablet))
   hold_last_chord(tab)
   tap_with_second_finger(tab, flipped)
   expect tab.attribute(flipped, "aria-pressed") == "true"
@@ -53,7 +46,7 @@ test "a second finger picks a deck while the last chord rings" {
 test "a finger raises the deck, adds a hand, spreads chords and steps back, with or without a chord" {
   set_time_limit(120s)
   is_held = each(true, false)
-  tab = open_touched(berg)
+  tab = open(berg, screen: tablet)
   hold_last_chord(tab)
   if not is_held { tab.finger_up() }
   tap_with_second_finger(tab, "Raise the deck")
@@ -67,7 +60,7 @@ test "a finger raises the deck, adds a hand, spreads chords and steps back, with
 }
 
 test "a swipe up from an offer scrolls the page, and picks nothing" {
-  tab = open_touched(berg, width: 390, height: 664)
+  tab = open(berg, screen: phone)
   for _ in 0..2 { tab.tap(six_cards) }
   top = tab.bounding_box(flipped).y
   tab.finger_down(flipped, 30.0, 50.0)
@@ -81,7 +74,7 @@ test "a finger works a switch once, however its touch overlaps a chord's" {
 
   // A key's finger goes down at K and up at k, and the switch's at S and s.
   order = each("KSsk", "KSks", "SKks", "SKsk", "KkSs", "SsKk", "KSkKsk")
-  tab = open_touched(berg)
+  tab = open(berg, screen: tablet)
   for step in order.bytes {
     match step {
       'K' => tab.finger_down(six_cards, 10.0, 10.0)
@@ -96,7 +89,7 @@ test "a finger works a switch once, however its touch overlaps a chord's" {
 
 test "a second finger that swipes, slides off or is interrupted presses nothing" {
   set_time_limit(120s)
-  tab = open_touched(berg)
+  tab = open(berg, screen: tablet)
   hold_last_chord(tab)
   for (from, to) in [(80.0, 10.0), (3.0, -5.0)] {
     tab.finger_down(flipped, 60.0, from, finger: 2)
@@ -109,16 +102,9 @@ test "a second finger that swipes, slides off or is interrupted presses nothing"
   expect tab.count(css(".offers [aria-pressed=true]")) == 0
 }
 
-fn open_with_mouse(address: Str) -> BrowserTab {
-  tab = open_tab(address)
-  tab.set_frame_rate(2)
-  tab.resize(1366, 768)
-  tab
-}
-
 test "a double click on Cancel or Close leaves the ending alone" {
   set_time_limit(120s)
-  tab = open_with_mouse(eight_taps)
+  tab = open(eight_taps, screen: laptop)
   tab.press("backspace")
   for (opener, closer) in [("Arrange", "Cancel"), ("How to play", "Close")] {
     tab.click(opener)
@@ -136,7 +122,7 @@ test "a double click on Cancel or Close leaves the ending alone" {
 test "a double click or a double tap on Show me plays the study, and records nothing" {
   set_time_limit(120s)
   is_touched = each(false, true)
-  tab = if is_touched { open_touched(berg, width: 390, height: 664) } else { open_with_mouse(berg) }
+  tab = open(berg, screen: if is_touched { phone } else { laptop })
   box = tab.bounding_box("Show me")
   if is_touched {
     for _ in 0..2 {
@@ -153,7 +139,7 @@ test "a double click or a double tap on Show me plays the study, and records not
 }
 
 test "a double click on a key deals twice" {
-  tab = open_with_mouse(berg)
+  tab = open(berg, screen: laptop)
   tab.double_click("Main hand: 1 card, octave 4")
   expect heard() == ["G4", "B♭4"]
 }
@@ -167,7 +153,7 @@ fn click_at(tab: BrowserTab, x: F64, y: F64) {
 test "a press where a button has gone deals if it's over half a second later, or 40 pixels away" {
   set_time_limit(120s)
   (pause, offset, deals) = each((480ms, 38.0, false), (520ms, 0.0, true), (0ms, 42.0, true))
-  tab = open_with_mouse(berg)
+  tab = open(berg, screen: laptop)
   box = tab.bounding_box("Show me")
   click_at(tab, box.x + 20.0, box.y + 10.0)
   wait(pause)
@@ -176,7 +162,7 @@ test "a press where a button has gone deals if it's over half a second later, or
 }
 
 test "a button that stays works at each quick tap, and the paper beside it deals at once" {
-  tab = open_touched(eight_taps, width: 390, height: 664)
+  tab = open(eight_taps, screen: phone)
   box = tab.bounding_box("Back a tap")
   for offset in [-5.0, -5.0, 20.0] {
     tab.finger_down(css("html"), box.x + box.width + offset, box.y + box.height - 10.0)
@@ -187,7 +173,7 @@ test "a button that stays works at each quick tap, and the paper beside it deals
 }
 
 test "a double click opens a dialog, and one outside it just closes it" {
-  tab = open_with_mouse(berg)
+  tab = open(berg, screen: laptop)
   key = tab.bounding_box("Main hand: 6 cards, octave 4")
   tab.double_click("Arrange")
   expect tab.count(css("dialog")) == 1
@@ -198,14 +184,14 @@ test "a double click opens a dialog, and one outside it just closes it" {
 }
 
 test "a second finger on a dialog's writing leaves it open" {
-  tab = open_touched(berg)
+  tab = open(berg, screen: tablet)
   hold_last_chord(tab)
   for target in ["Arrange", css("dialog h2")] { tap_with_second_finger(tab, target) }
   expect tab.count(css("dialog")) == 1 and is_ringing(tab)
 }
 
 test "on a phone, Close works at once, and a double click on it doesn't save the file that's under it" {
-  tab = open_touched(eight_taps, width: 390, height: 664)
+  tab = open(eight_taps, screen: phone)
   save = tab.bounding_box("Save as MIDI")
   tab.click("How to play")
   expect tab.bounding_box("Close").overlaps(save)
@@ -215,7 +201,7 @@ test "on a phone, Close works at once, and a double click on it doesn't save the
 
 test "a finger picks a deck while a mouse or the keyboard holds the chord" {
   is_mouse = each(true, false)
-  tab = open_touched(berg)
+  tab = open(berg, screen: tablet)
   tab.press(";")
   tab.hover(six_cards)
   if is_mouse { tab.pointer_down() } else { tab.key_down(";") }

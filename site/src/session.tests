@@ -1,18 +1,12 @@
 import random
-import test_tabs { BrowserTab, css, open_tab, wait }
+import test_tabs { BrowserTab, css, wait }
 import ./audio/speaker { Speaker }
 import ./helpers {
-  Silence, berg, cards, deal, eight_taps, headings, heard, midi_file, old_piece, place, play, saved,
-  schoenberg,
+  Silence, berg, cards, deal, eight_taps, headings, heard, midi_file, old_piece, open, place, play,
+  saved, schoenberg,
 }
 
 with test_tabs, Speaker = Silence {}
-
-fn open(address: Str = eight_taps) -> BrowserTab {
-  tab = open_tab(address)
-  tab.set_frame_rate(2)
-  tab
-}
 
 fn back(tab: BrowserTab, taps: Int) { play(tab, "backspace ".repeat(taps)) }
 
@@ -24,7 +18,7 @@ const first_three: List<Text> = [
 
 test "stepping shows earlier places in silence, and leaves the piece as it was" {
   set_time_limit(120s)
-  tab = open()
+  tab = open(eight_taps)
   file = midi_file(tab)
   expect place(tab) == "Tap 8 of 8"
   back(tab, 6)
@@ -46,7 +40,7 @@ test "stepping shows earlier places in silence, and leaves the piece as it was" 
 }
 
 test "each button steps as its key does, until it's at an end" {
-  tab = open()
+  tab = open(eight_taps)
   expect tab.attribute("Forward a tap", "aria-disabled") == "true"
   for (button, tap) in [
     ("Back a tap", 7), ("Back a pass", 3), ("Forward a tap", 4), ("Forward a pass", 7),
@@ -57,7 +51,7 @@ test "each button steps as its key does, until it's at an end" {
 }
 
 test "moving lets go of a held key" {
-  tab = open(address: berg)
+  tab = open(berg)
   tab.key_down("h")
   wait(1s)
   back(tab, 1)
@@ -69,7 +63,7 @@ test "moving lets go of a held key" {
 
 test "a tap at an earlier place falls when the one that it replaces did, and drops the rest" {
   set_time_limit(120s)
-  tab = open()
+  tab = open(eight_taps)
   back(tab, 4)
   wait(5s)
   tab.press("p")
@@ -85,7 +79,7 @@ test "a tap at an earlier place falls when the one that it replaces did, and dro
 test "after several taps are replaced, Undo or Back brings back the old take" {
   set_time_limit(120s)
   is_reloaded = each(true, false)
-  tab = open()
+  tab = open(eight_taps)
   old_take = saved(tab)
   back(tab, 4)
   tab.press("p")
@@ -106,7 +100,7 @@ test "after several taps are replaced, Undo or Back brings back the old take" {
 test "dropping one tap gives no notice and no entry in the history, and dropping two gives both" {
   set_time_limit(120s)
   (taps, is_played) = (each(1, 2), each(true, false))
-  tab = open(address: schoenberg)
+  tab = open(schoenberg)
   tab.visit(eight_taps)
   back(tab, taps)
   if is_played { tab.press("h") } else { tab.click("End here") }
@@ -118,7 +112,7 @@ test "dropping one tap gives no notice and no entry in the history, and dropping
 
 test "End here is for an earlier place, and can empty the piece" {
   set_time_limit(120s)
-  tab = open()
+  tab = open(eight_taps)
   expect tab.is_disabled("End here")
   back(tab, 1)
   tab.click("End here")
@@ -135,7 +129,7 @@ test "End here is for an earlier place, and can empty the piece" {
 test "End here ends a held chord and keeps what's on show, and playing on takes its own time" {
   set_time_limit(120s)
   (pause, start) = each((1s, 5000), (9s, 6000))
-  tab = open()
+  tab = open(eight_taps)
   back(tab, 4)
   tab.click("Spread chords")
   wait(5s)
@@ -147,7 +141,7 @@ test "End here ends a held chord and keeps what's on show, and playing on takes 
 
 test "a pick that's tried is forgotten by a move, and kept by a tap" {
   set_time_limit(120s)
-  tab = open()
+  tab = open(eight_taps)
   play(tab, "[ [")
   reversed = "Reversed: F E♭ C♯ B A♭ E C A F♯ D B♭ G"
   tab.click(reversed)
@@ -163,7 +157,7 @@ test "a pick that's tried is forgotten by a move, and kept by a tap" {
 
 test "the keyboard's choices and Spread chords go by the place too" {
   set_time_limit(120s)
-  tab = open()
+  tab = open(eight_taps)
   tab.click("Spread chords")
   play(tab, "shift+p [ [")
   expect not tab.is_checked("Spread chords") and tab.count(css(".pad")) == 1
@@ -177,7 +171,7 @@ test "the keyboard's choices and Spread chords go by the place too" {
 
 test "going back brings back a partner that had left" {
   set_time_limit(120s)
-  tab = open(address: berg)
+  tab = open(berg)
   play(tab, "shift+p ; f s")
   tab.click("Play alone")
   play(tab, "; g h")
@@ -192,7 +186,7 @@ test "going back brings back a partner that had left" {
 }
 
 test "an old link's pick stays pinned when the taps after it are played again" {
-  tab = open(address: old_piece)
+  tab = open(old_piece)
   play(tab, "backspace backspace h h h")
   wait(500ms)
   for _ in 0..2 {
@@ -202,7 +196,7 @@ test "an old link's pick stays pinned when the taps after it are played again" {
 }
 
 test "a shuffle at an earlier place keeps the whole piece for Undo" {
-  tab = open()
+  tab = open(eight_taps)
   play(tab, "[ [ shift+s")
   expect place(tab) == "Tap 0 of 0"
   tab.click("Undo")
@@ -213,7 +207,7 @@ test "no mix of steps, listening and tried choices changes the piece" {
   set_time_limit(120s)
   var generator = random.new(each(1, 2))
   keys = "backspace backspace shift+backspace [ ] shift+l right shift+p up down".words().list()
-  tab = open()
+  tab = open(eight_taps)
   file = midi_file(tab)
   for _ in 0..40 {
     key = keys[generator.below(keys.size)]

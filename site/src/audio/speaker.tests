@@ -1,12 +1,11 @@
-import test_tabs { css, open_tab, wait }
-import ../helpers { berg, cards }
+import test_tabs { css, wait }
+import ../helpers { berg, cards, open }
 
 // The other page tests put a silent speaker in this one's place.
 test "the browser's own audio takes held, repeated and stopped chords without a fault"
     with test_tabs {
   set_time_limit(120s)
-  tab = open_tab(berg)
-  tab.set_frame_rate(2)
+  tab = open(berg)
   tab.key_down("z")
   for key in ["0", "h", "h"] { tab.press(key) }
   wait(5s)

@@ -1,20 +1,14 @@
 import codec
 import sha256
-import test_tabs { BrowserTab, css, open_tab, wait }
+import test_tabs { BrowserTab, css, wait }
 import ../audio/speaker { Speaker }
 import ../helpers {
-  Silence, berg, cards, deal, eight_taps, headings, heard, midi_file, place, play, saved,
+  Silence, berg, cards, deal, eight_taps, headings, heard, midi_file, open, place, play, saved,
 }
 
 with test_tabs, Speaker = Silence {}
 
 const buttons: List<Text> = ["Raise the deck", "Lower the deck"]
-
-fn open(address: Str = berg) -> BrowserTab {
-  tab = open_tab(address)
-  tab.set_frame_rate(2)
-  tab
-}
 
 fn count_greyed(tab: BrowserTab) -> Int {
   buttons.count(button => tab.attribute(button, "aria-disabled") == "true")
@@ -30,7 +24,7 @@ fn marked(tab: BrowserTab) -> List<Text> {
 const original = "Original: G B♭ D F♯ A C E A♭ B C♯ E♭ F"
 
 test "the arrows and the buttons move the cards in silence, and make no tap" {
-  tab = open()
+  tab = open(berg)
   play(tab, "up up")
   expect headings(tab) == ["Pass 1 Shifted, up 2 0 of 12 dealt"] and count_greyed(tab) == 0
   expect cards(tab) == "A C E A♭ B D F♯ B♭ C♯ E♭ F G"
@@ -43,7 +37,7 @@ test "the arrows and the buttons move the cards in silence, and make no tap" {
 
 test "a raised deck is dealt, comes round again, and is in the address and the MIDI file" {
   set_time_limit(120s)
-  tab = open()
+  tab = open(berg)
   play(tab, "up up ; ;")
   chords: List<Text> = ["A4 C4 E4 A♭4 B4 D4", "F♯4 B♭4 C♯4 E♭4 F4 G4"]
   expect heard() == chords and headings(tab) == ["Pass 2 Shifted, up 2 0 of 12 dealt"]
@@ -58,7 +52,7 @@ test "a raised deck is dealt, comes round again, and is in the address and the M
 
 test "moving the deck takes back a pick, and a tile or Keep the same deck replaces it" {
   set_time_limit(120s)
-  tab = open()
+  tab = open(berg)
   play(tab, "; ;")
   offers = tab.texts(css(".offers button"))
   tab.click(css(".offers button", showing: "Flipped, up 10"))
@@ -78,7 +72,7 @@ test "moving the deck takes back a pick, and a tile or Keep the same deck replac
 }
 
 test "a partner changes to match, and its tile stays marked" {
-  tab = open()
+  tab = open(berg)
   tab.click(css(".partners button", showing: "reversed"))
   tab.click("Raise the deck")
   expect laid_out(tab) == "Shifted, up 1: A♭ B E♭ G B♭ C♯ F A C D E F♯"
@@ -89,7 +83,7 @@ test "a partner changes to match, and its tile stays marked" {
 
 test "at an earlier place, a lowered deck is forgotten by a step, and kept by a tap" {
   set_time_limit(120s)
-  tab = open(address: eight_taps)
+  tab = open(eight_taps)
   earlier = saved(tab)[..3]
   expect count_greyed(tab) == 2
   tab.click(css(".strip button", showing: "Pass 2"))
@@ -107,7 +101,7 @@ test "at an earlier place, a lowered deck is forgotten by a step, and kept by a 
 // The digest came from the program as it was before decks could be moved.
 test "during Listen the deck can't be moved, and an old link keeps its MIDI file" {
   set_time_limit(120s)
-  tab = open(address: eight_taps)
+  tab = open(eight_taps)
   play(tab, each("", "[ ["))
   tab.click("Listen")
   for _ in 0..4 {
@@ -124,7 +118,7 @@ test "during Listen the deck can't be moved, and an old link keeps its MIDI file
 
 test "a playback leaves alone a deck that could be moved before it and after" {
   (keys, button) = each(("", "Show me"), ("; ;", "Listen"))
-  tab = open()
+  tab = open(berg)
   play(tab, keys)
   tab.click(button)
   tab.press("down")
@@ -135,7 +129,7 @@ test "a playback leaves alone a deck that could be moved before it and after" {
 
 test "once either hand has dealt a card of the pass, the buttons and their keys do nothing" {
   set_time_limit(120s)
-  tab = open()
+  tab = open(berg)
   play(tab, each("h", "shift+p a", "; k right"))
   wait(500ms)
   before = (tab.address(), marked(tab))
@@ -147,7 +141,7 @@ test "once either hand has dealt a card of the pass, the buttons and their keys 
 }
 
 test "moving the deck takes no time, and leaves a held chord ringing" {
-  tab = open()
+  tab = open(berg)
   deal(tab, 6)
   tab.key_down(";")
   wait(1s)
@@ -164,7 +158,7 @@ test "moving the deck takes no time, and leaves a held chord ringing" {
 }
 
 test "a button keeps the focus when a tap greys it, and the key that's held comes up" {
-  tab = open()
+  tab = open(berg)
   tab.click("Raise the deck")
   tab.press("h")
   expect heard() == ["A♭4"] and tab.count(css(".down")) == 0 and tab.is_focused("Raise the deck")

@@ -1,6 +1,6 @@
 import test_tabs { css, open_tab }
 import ../audio/speaker { Speaker }
-import ../helpers { Silence, berg, cards, deal, heard }
+import ../helpers { Silence, berg, cards, deal, heard, open }
 
 with test_tabs, Speaker = Silence {}
 
@@ -72,8 +72,7 @@ test "what was played can be saved as a MIDI file" {
 }
 
 test "a piece that was shuffled away can still be had once its Undo has gone" {
-  tab = open_tab(berg)
-  tab.set_frame_rate(2)
+  tab = open(berg)
   deal(tab, 3)
   tab.press("shift+s")
   test_tabs.wait(11s)

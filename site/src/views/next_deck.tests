@@ -1,6 +1,6 @@
 import test_tabs { BrowserTab, css, open_tab, wait }
 import ../audio/speaker { Speaker }
-import ../helpers { Silence, berg, cards, deal, heard, old_pick, old_piece }
+import ../helpers { Silence, berg, cards, deal, heard, old_pick, old_piece, open }
 
 with test_tabs, Speaker = Silence {}
 
@@ -135,8 +135,7 @@ test "a tile that shows the deck in play is marked only if it's picked" {
 }
 
 test "an old link keeps its music, and can be played on from and shared" {
-  tab = open_tab(old_piece)
-  tab.set_frame_rate(2)
+  tab = open(old_piece)
   expect heading(tab) == "Pass 2 Flipped, up 4 3 of 12 dealt"
   tab.click("Listen")
   wait(5s)

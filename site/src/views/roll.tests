@@ -1,6 +1,6 @@
 import test_tabs { BrowserTab, css, open_tab, wait }
 import ../audio/speaker { Speaker }
-import ../helpers { Silence, berg, deal, eight_taps, heard, is_inside, play }
+import ../helpers { Silence, berg, deal, eight_taps, heard, is_inside, open, play }
 
 with test_tabs, Speaker = Silence {}
 
@@ -145,8 +145,7 @@ test "whatever a press does to the layout, it deals once and ends when it's let 
   set_time_limit(120s)
   (width, height) = each((390, 900), (1800, 900))
   is_joining = each(true, false)
-  tab = open_tab(berg)
-  tab.set_frame_rate(2)
+  tab = open(berg)
   tab.resize(width, height)
   places: List<Text> = if is_joining {
     [".pad .keys", ".paper", ".deck ol"]

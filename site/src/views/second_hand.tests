@@ -1,6 +1,6 @@
 import test_tabs { BrowserTab, css, open_tab }
 import ../audio/speaker { Speaker }
-import ../helpers { Silence, berg, cards, deal, heard, schoenberg, webern }
+import ../helpers { Silence, berg, cards, deal, heard, open, schoenberg, webern }
 
 with test_tabs, Speaker = Silence {}
 
@@ -151,8 +151,7 @@ test "a partner's notes are said to change only while it's waiting and a deck is
     ("shift+p ; ; k right shift+p", true),
     ("shift+p ; ; k right shift+p shift+p", false),
   )
-  tab = open_tab(schoenberg)
-  tab.set_frame_rate(2)
+  tab = open(schoenberg)
   for key in keys.split(' ') { tab.press(key) }
   expect tab.is_visible(warning) == is_warned
 }

@@ -1,6 +1,6 @@
 import test_tabs { BrowserTab, css, open_tab, wait }
 import ../audio/speaker { Speaker }
-import ../helpers { Silence, berg, eight_taps, heard, is_inside, place, play }
+import ../helpers { Silence, berg, eight_taps, heard, is_inside, open, place, play }
 
 with test_tabs, Speaker = Silence {}
 
@@ -27,8 +27,7 @@ test "the strip names each pass, marks the place, and goes to the start of one t
 }
 
 test "the strip has the piece's own decks, and follows Listen and a revision" {
-  tab = open_tab(eight_taps)
-  tab.set_frame_rate(2)
+  tab = open(eight_taps)
   play(tab, "[ [ right")
   expect tab.texts(css(".strip button")) == passes
   play(tab, "shift+l")
