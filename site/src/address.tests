@@ -1,8 +1,7 @@
 import random
 import test_tabs { BrowserTab, css, open_tab, wait }
 import ./audio/speaker { Speaker }
-import ./helpers { Silence, berg, cards, deal, heard, open, schoenberg }
-import ./rules/piece { Piece }
+import ./helpers { Silence, berg, cards, deal, heard, open, piece_in_address, play, schoenberg }
 import ./rules/pitch
 
 with test_tabs, Speaker = Silence {}
@@ -86,12 +85,6 @@ test "a reload in the middle of steady playing keeps what was played" {
   expect tab.count(css(".chord")) >= 9
 }
 
-// The piece that a reload would open.
-fn saved(tab: BrowserTab) -> Piece {
-  (_, fragment) = tab.address().cut('#')
-  link.read(fragment else "") else panic("the address holds a piece")
-}
-
 // A run in Chromium takes seconds, so this draws a few long cases instead of hundreds.
 test "whatever the rhythm, each chord is in the address within half a second" {
   set_time_limit(120s)
@@ -104,7 +97,7 @@ test "whatever the rhythm, each chord is in the address within half a second" {
     gap = generator.below(longest_gap)
     wait(Duration.from_ms(gap))
     now += gap
-    chords = saved(tab).chords.map(chord => chord.pitches.map(pitch.name).join(" "))
+    chords = piece_in_address(tab).chords.map(chord => chord.pitches.map(pitch.name).join(" "))
     expect chords.size >= struck_at.count(time => time <= now - 500)
     expect chords == heard()[..chords.size]
   }
@@ -141,9 +134,7 @@ test "however a piece that was played or arranged is replaced, Back returns to i
   tab.click("Arrange")
   tab.click(css(".famous button", showing: "Dallapiccola"))
   tab.click("Start with this deck")
-  if is_played {
-    for key in ["h", "k", "u"] { tab.press(key) }
-  }
+  if is_played { play(tab, "h k u") }
 
   second = on_show(tab)
   leave(tab, exit)

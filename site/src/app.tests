@@ -1,5 +1,5 @@
 import test_tabs { BoundingBox, BrowserTab, css, open_tab }
-import ./helpers { Silence, cards, deal, heard, is_inside, webern }
+import ./helpers { Silence, cards, deal, headings, heard, is_inside, play, webern }
 
 with test_tabs, Speaker = Silence {}
 
@@ -11,7 +11,7 @@ test "the page opens on twelve different cards, and taps deal them from the left
   deal(tab, 3)
   expect cards(tab, ".dealt") == names[..4].join(" ")
   expect cards(tab, ".next") == names[4]
-  expect tab.texts(css(".deck h2")) == ["Pass 1 Original 4 of 12 dealt"]
+  expect headings(tab) == ["Pass 1 Original 4 of 12 dealt"]
 }
 
 test "the same deck is laid out again after its twelfth card" {
@@ -21,7 +21,7 @@ test "the same deck is laid out again after its twelfth card" {
   deal(tab, 6)
   deal(tab, 6)
   expect cards(tab) == before
-  expect tab.texts(css(".deck h2")) == ["Pass 2 Original 0 of 12 dealt"]
+  expect headings(tab) == ["Pass 2 Original 0 of 12 dealt"]
 }
 
 test "pointing at a key raises the cards that it would deal" {
@@ -121,18 +121,18 @@ test "nothing is cut off, and the keys stay put as a partner joins and offers co
   expect cut_off(tab) == []
 
   // The partner has the longest title, and each hand in turn gets to its half first.
-  for _ in 0..4 { tab.press("shift+p") }
+  play(tab, "shift+p ".repeat(4))
   keys = tab.bounding_boxes(css(".keys"))
   tab.press("g")
   expect tab.is_visible("Helping the main hand catch up") and cut_off(tab) == []
   expect tab.bounding_boxes(css(".keys")) == keys
-  for key in ["p", "p", "a", "left", "shift+p"] { tab.press(key) }
+  play(tab, "p p a left shift+p")
   expect tab.is_visible("Helping the second hand catch up")
     and tab.is_visible("Leaves after this pass.")
   expect tab.has_text(css(".chosen"), "Flipped and reversed, up") and cut_off(tab) == []
   expect tab.bounding_box(css(".stage")) == before
 
-  for key in ["shift+p", "p", "left"] { tab.press(key) }
+  play(tab, "shift+p p left")
   expect tab.count(css(".pad")) == 2 and tab.count(css(".chosen")) == 1
   expect tab.bounding_box(css(".stage")) == before
   expect cut_off(tab) == []
@@ -157,7 +157,7 @@ test "the writing fits in the dialogs, on the dial and on each of the roll's not
   tab.set_reduced_motion(true)
   tab.set_frame_rate(5)
   tab.resize(width, height)
-  for key in ["p", ";"] { tab.press(key) }
+  play(tab, "p ;")
   expect fit(tab, ".chord text", ".chord .head")
   if width >= 700 { expect fit(tab, ".pip text", ".pip circle") }
 

@@ -3,7 +3,7 @@ import test_tabs { BoundingBox, BrowserTab, css, open_blank_tab, wait }
 import ./audio/speaker { Speaker }
 import ./rules/examples
 import ./rules/midi
-import ./rules/piece { Key }
+import ./rules/piece { Key, Piece }
 import ./rules/pitch { Pitch }
 
 // rules/examples.tests says what these four hold.
@@ -55,15 +55,26 @@ pub fn cards(tab: BrowserTab, which: Str = "", hand: Str = "main") -> Text {
 // Such as "Pass 1 Original 9 of 12 dealt", for each hand.
 pub fn headings(tab: BrowserTab) -> List<Text> { tab.texts(css(".deck h2")) }
 
+// The title of any offer that's marked, and then what's said to be chosen.
+pub fn marked(tab: BrowserTab) -> List<Text> {
+  tab.texts(css(".offers [aria-pressed=true] strong")) + tab.texts(css(".chosen"))
+}
+
 pub fn midi_file(tab: BrowserTab) -> List<u8> {
   tab.click("Save as MIDI")
   tab.downloads().last()?.body else panic("a file was saved")
 }
 
-// The chords in the address, such as "G4 B♭4 0-400". The MIDI file has to be of the same piece.
+// The piece that a reload would open now.
+pub fn piece_in_address(tab: BrowserTab) -> Piece {
+  examples.piece_in(tab.address().cut('#').1 else "")
+}
+
+// The chords that are in the address once it has caught up, such as "G4 B♭4 0-400". The MIDI file
+// has to be of the same piece.
 pub fn saved(tab: BrowserTab) -> List<Text> {
   wait(500ms)
-  kept = examples.piece_in(tab.address().cut('#').1 else "")
+  kept = piece_in_address(tab)
   expect midi_file(tab) == midi.write(kept)
   kept.chords.map(it => "{it.pitches.map(pitch.name).join(" ")} {it.start}-{it.end else -1}")
 }

@@ -1,13 +1,13 @@
 import test_tabs { css, open_tab }
 import ./audio/speaker { Speaker }
-import ./helpers { Silence, berg, cards, heard, open, play, schoenberg }
+import ./helpers { Silence, berg, cards, deal, heard, open, place, play, schoenberg }
 
 with test_tabs, Speaker = Silence {}
 
 test "the letter on each key plays that key" {
   tab = open_tab(berg)
   expect tab.texts(css(".letter")).join("") == "67890YUIOPHJKL;NM,./ZXCVB"
-  for key in ["h", "u", "z", "6"] { tab.press(key) }
+  play(tab, "h u z 6")
   expect heard() == ["G4", "B♭5 D5", "F♯2", "A6"]
 }
 
@@ -40,18 +40,18 @@ test "the browser's own shortcuts deal nothing, and nor do keys in a dialog" {
 
 test "How to play explains revising and lists its keys, which don't step behind the dialog" {
   tab = open_tab(berg)
-  for key in ["h", "?", "backspace", "["] { tab.press(key) }
+  play(tab, "h ? backspace [")
   for words in ["Play it again", "End here", "Back a tap", "Forward a pass"] {
     expect tab.has_text(css("dialog"), words)
   }
 
   tab.click("Close")
-  expect helpers.place(tab) == "Tap 1 of 1"
+  expect place(tab) == "Tap 1 of 1"
 }
 
 test "How to play explains raising and lowering, whose keys move no deck behind a dialog" {
   tab = open_tab(berg)
-  for key in ["?", "up"] { tab.press(key) }
+  play(tab, "? up")
   for words in ["Raise or lower the deck", "Raise the deck", "Lower the deck"] {
     expect tab.has_text(css("dialog"), words)
   }
@@ -68,18 +68,17 @@ test "How to play explains raising and lowering, whose keys move no deck behind 
 
 test "the arrows go through the offers, and do nothing before there are any" {
   tab = open_tab(berg)
-  for key in ["right", "p", "p"] { tab.press(key) }
+  play(tab, "right p p")
   expect cards(tab).starts_with("G B♭ D")
   tab.press("left")
   expect tab.is_visible("Chosen: Flipped and reversed, up 4")
-  for _ in 0..2 { tab.press("right") }
+  play(tab, "right right")
   expect tab.is_visible("Chosen: Flipped, up 10")
 }
 
 test "Shift+P goes through the partners, which the left half of the keyboard plays" {
   tab = open_tab(schoenberg)
-  for _ in 0..2 { tab.press("shift+p") }
-  for key in ["s", "h"] { tab.press(key) }
+  play(tab, "shift+p shift+p s h")
   expect heard() == ["E3 D3", "B♭4"]
   tab.press("shift+p")
   expect tab.is_visible("Leaves after this pass.")
@@ -125,7 +124,7 @@ test "with two hands, Shift plays the octave that each one's half of the keyboar
   tab.press("shift+p")
   expect tab.texts(css(".pad:first-child .letter"))[..5].join("") == "⇧6⇧7⇧8⇧9⇧0"
   expect tab.texts(css(".pad:last-child .letter"))[20..].join("") == "⇧Z⇧X⇧C⇧V⇧B"
-  for key in ["shift+x", "z", "shift+6", "6", "shift+h"] { tab.press(key) }
+  play(tab, "shift+x z shift+6 6 shift+h")
   expect heard() == ["G2 B♭2", "F2", "E♭6", "D6", "F♯4"]
 }
 
@@ -155,7 +154,7 @@ test "with two hands and Shift held, every key plays the one that's marked with 
     tab.key_up("{key}")
   }
 
-  expect helpers.place(tab) == "Tap 40 of 40" and heard().size == 40
+  expect place(tab) == "Tap 40 of 40" and heard().size == 40
 }
 
 test "a command on a playing key deals only if a card was dealt during that press of Shift" {
@@ -177,7 +176,7 @@ test "a command on a playing key deals only if a card was dealt during that pres
     match step {
       "+" => tab.key_down("shift")
       "-" => tab.key_up("shift")
-      "!" => helpers.deal(tab, 1)
+      "!" => deal(tab, 1)
       "~" => {
         tab.hide()
         tab.show()
@@ -187,7 +186,7 @@ test "a command on a playing key deals only if a card was dealt during that pres
   }
 
   tab.press("s")
-  expect helpers.place(tab) == if deals { "Tap 2 of 2" } else { "Tap 0 of 0" }
+  expect place(tab) == if deals { "Tap 2 of 2" } else { "Tap 0 of 0" }
 }
 
 test "a bass note that's held with Shift spoils no other command" {
@@ -200,9 +199,9 @@ test "a bass note that's held with Shift spoils no other command" {
   play(tab, "down right right left")
   expect tab.is_visible("Chosen: Shifted, up 10") and tab.count(css(".down")) == 1
   play(tab, "[ backspace")
-  expect helpers.place(tab) == "Tap 1 of 4"
+  expect place(tab) == "Tap 1 of 4"
   tab.press("]")
-  expect helpers.place(tab) == "Tap 4 of 4"
+  expect place(tab) == "Tap 4 of 4"
 }
 
 test "keys go on dealing when the second hand leaves during a press of Shift" {
@@ -217,9 +216,9 @@ test "keys go on dealing when the second hand leaves during a press of Shift" {
 test "with one hand, Shift plays nothing, and its commands work after a click has dealt" {
   tab = open_tab(berg)
   tab.key_down("shift")
-  helpers.deal(tab, 1)
+  deal(tab, 1)
   play(tab, "h z 6 up [")
-  expect heard() == ["G4"] and helpers.place(tab) == "Tap 1 of 1"
+  expect heard() == ["G4"] and place(tab) == "Tap 1 of 1"
   tab.press("s")
   expect tab.is_visible("Started a new piece.")
 }

@@ -1,6 +1,8 @@
 import test_tabs { BoundingBox, BrowserTab, css }
 import ./audio/speaker { Speaker }
-import ./helpers { Screen, Silence, berg, is_inside, old_piece, open, place, play, webern }
+import ./helpers {
+  Screen, Silence, berg, headings, is_inside, old_piece, open, place, play, webern,
+}
 
 // A click would scroll to its target, so these tests play from the keyboard.
 with test_tabs, Speaker = Silence {}
@@ -97,7 +99,7 @@ test "on a phone, a notice covers no control and moves none, and its own button 
   tab.click("Play it")
   expect tab.is_visible("Stop")
   tab.click("Undo")
-  expect tab.texts(css(".deck h2")) == ["Pass 1 Original 9 of 12 dealt"]
+  expect headings(tab) == ["Pass 1 Original 9 of 12 dealt"]
 }
 
 // These are at the edges of the layouts for larger windows.

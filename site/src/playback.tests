@@ -1,6 +1,7 @@
 import test_tabs { BrowserTab, css, open_tab, wait }
 import ./helpers { Silence, berg, cards, deal, eight_taps, heard, open }
 
+// `play` and `place` are playback.stet's own names, so those two helpers keep their prefix here.
 with test_tabs, Speaker = Silence {}
 
 // A note, a chord a second later, and after another second a note that's held for one more.
@@ -121,9 +122,9 @@ test "a recording starts at its first note, and cuts a wait with a key held to e
 test "a friend with the link hears just what was played, through every kind of move" {
   set_time_limit(120s)
   tab = open(berg)
-  for key in ["h", "p", "c", "right", "right", "m", "shift+p", "g", "k"] { tab.press(key) }
+  helpers.play(tab, "h p c right right m shift+p g k")
   tab.click("Spread chords")
-  for key in ["o", "p", "s", "left", "b", "shift+p", "9", "h"] { tab.press(key) }
+  helpers.play(tab, "o p s left b shift+p 9 h")
   wait(1s)
   played = heard()
   expect played.size == 12

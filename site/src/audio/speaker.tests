@@ -1,5 +1,5 @@
 import test_tabs { css, wait }
-import ../helpers { berg, cards, open }
+import ../helpers { berg, cards, open, play }
 
 // The other page tests put a silent speaker in this one's place.
 test "the browser's own audio takes held, repeated and stopped chords without a fault"
@@ -7,7 +7,7 @@ test "the browser's own audio takes held, repeated and stopped chords without a 
   set_time_limit(120s)
   tab = open(berg)
   tab.key_down("z")
-  for key in ["0", "h", "h"] { tab.press(key) }
+  play(tab, "0 h h")
   wait(5s)
   tab.key_up("z")
   tab.click("Listen")

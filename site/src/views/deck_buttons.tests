@@ -3,7 +3,8 @@ import sha256
 import test_tabs { BrowserTab, css, wait }
 import ../audio/speaker { Speaker }
 import ../helpers {
-  Silence, berg, cards, deal, eight_taps, headings, heard, midi_file, open, place, play, saved,
+  Silence, berg, cards, deal, eight_taps, headings, heard, marked, midi_file, open, place, play,
+  saved,
 }
 
 with test_tabs, Speaker = Silence {}
@@ -16,10 +17,6 @@ fn count_greyed(tab: BrowserTab) -> Int {
 
 // The main deck's name and cards.
 fn laid_out(tab: BrowserTab) -> Text { "{tab.texts(css(".deck h2 span"))[0]}: {cards(tab)}" }
-
-fn marked(tab: BrowserTab) -> List<Text> {
-  tab.texts(css(".offers [aria-pressed=true] strong, .chosen"))
-}
 
 const original = "Original: G B♭ D F♯ A C E A♭ B C♯ E♭ F"
 
@@ -56,14 +53,14 @@ test "moving the deck takes back a pick, and a tile or Keep the same deck replac
   play(tab, "; ;")
   offers = tab.texts(css(".offers button"))
   tab.click(css(".offers button", showing: "Flipped, up 10"))
-  expect marked(tab) == ["Chosen: Flipped, up 10", "Flipped, up 10"]
+  expect marked(tab) == ["Flipped, up 10", "Chosen: Flipped, up 10"]
   tab.click("Raise the deck")
   expect laid_out(tab) == "Flipped, up 11: F♯ E♭ B G E C♯ A F D C B♭ A♭"
   expect marked(tab) == [] and tab.texts(css(".offers button")) == offers
   tab.click("Raise the deck")
   expect tab.texts(css(".strip button")) == ["Pass 1 Original", "Pass 2 Flipped"]
   tab.click("Reversed: F E♭ C♯ B A♭ E C A F♯ D B♭ G")
-  expect marked(tab) == ["Chosen: Reversed", "Reversed"]
+  expect marked(tab) == ["Reversed", "Chosen: Reversed"]
   tab.click("Lower the deck")
   expect laid_out(tab) == "Reversed, up 11: E D C B♭ G E♭ B A♭ F C♯ A F♯" and marked(tab) == []
   tab.click("Keep the same deck")

@@ -1,6 +1,8 @@
 import test_tabs { BrowserTab, css, open_tab, wait }
 import ../audio/speaker { Speaker }
-import ../helpers { Silence, berg, cards, deal, heard, old_pick, old_piece, open }
+import ../helpers {
+  Silence, berg, cards, deal, headings, heard, marked, old_pick, old_piece, open, play,
+}
 
 with test_tabs, Speaker = Silence {}
 
@@ -41,13 +43,6 @@ test "the deck that's picked is the one that's laid out and heard" {
 
 fn pick(tab: BrowserTab, kind: Kind) { tab.click(css(".offers button:nth-child({Int(kind) + 1})")) }
 
-// The title of any marked tile, and then what's said to be chosen.
-fn picked(tab: BrowserTab) -> List<Text> {
-  tab.texts(css(".offers [aria-pressed=true] strong")) + tab.texts(css(".chosen"))
-}
-
-fn heading(tab: BrowserTab) -> Text { tab.texts(css(".deck h2"))[0] }
-
 test "a pick follows its tile to the end of the pass, and is good for one change of deck" {
   set_time_limit(120s)
   is_reloading = each(false, true)
@@ -61,16 +56,16 @@ test "a pick follows its tile to the end of the pass, and is good for one change
       tab.reload()
     }
 
-    expect picked(tab) == ["Flipped, up {shift}", "Chosen: Flipped, up {shift}"]
-    if shift == 8 { expect heading(tab) == "Pass 1 Original 11 of 12 dealt" }
+    expect marked(tab) == ["Flipped, up {shift}", "Chosen: Flipped, up {shift}"]
+    if shift == 8 { expect headings(tab)[0] == "Pass 1 Original 11 of 12 dealt" }
   }
 
-  expect heading(tab) == "Pass 2 Flipped, up 10 0 of 12 dealt"
+  expect headings(tab)[0] == "Pass 2 Flipped, up 10 0 of 12 dealt"
   expect cards(tab) == "F D B♭ F♯ E♭ C A♭ E C♯ B A G"
   for count in [6, 3] { deal(tab, count) }
-  expect tab.count(css(".offers button")) == 4 and picked(tab) == []
+  expect tab.count(css(".offers button")) == 4 and marked(tab) == []
   deal(tab, 3)
-  expect heading(tab) == "Pass 3 Flipped, up 10 0 of 12 dealt" and picked(tab) == []
+  expect headings(tab)[0] == "Pass 3 Flipped, up 10 0 of 12 dealt" and marked(tab) == []
 }
 
 test "Listen and the MIDI file have the deck that an early pick led to" {
@@ -98,10 +93,10 @@ test "an arrow steps on from the marked tile, and an early pick can be taken bac
   pick(tab, :flipped)
   deal(tab, 1)
   tab.press("right")
-  expect picked(tab) == ["Reversed, up 8", "Chosen: Reversed, up 8"]
+  expect marked(tab) == ["Reversed, up 8", "Chosen: Reversed, up 8"]
   if is_taken_back { tab.click("Keep the same deck") }
   deal(tab, 2)
-  expect (heading(tab), cards(tab))
+  expect (headings(tab)[0], cards(tab))
     == if is_taken_back {
       ("Pass 2 Original 0 of 12 dealt", "G B♭ D F♯ A C E A♭ B C♯ E♭ F")
     } else {
@@ -119,24 +114,24 @@ test "a pick follows the second hand's cards too, when they end the pass" {
   deal(tab, 3)
   deal(tab, 6, hand: "Second")
   expect heard().last() == "C4 A4 F♯4 D4 B♭4 G4"
-  expect heading(tab) == "Pass 2 Flipped, up 3 0 of 12 dealt"
+  expect headings(tab)[0] == "Pass 2 Flipped, up 3 0 of 12 dealt"
   expect cards(tab) == "B♭ G E♭ B A♭ F C♯ A F♯ E D C"
   expect cards(tab, hand: "second") == "C D E F♯ A C♯ F A♭ B E♭ G B♭"
 }
 
 test "a tile that shows the deck in play is marked only if it's picked" {
   tab = open_tab(berg)
-  for key in ["shift+p", ";", ";", ";", ";"] { tab.press(key) }
-  expect tab.texts(css(".offers strong"))[0] == "Original" and picked(tab) == []
+  play(tab, "shift+p ; ; ; ;")
+  expect tab.texts(css(".offers strong"))[0] == "Original" and marked(tab) == []
   tab.press("right")
-  expect picked(tab) == ["Original", "Chosen: Original"]
+  expect marked(tab) == ["Original", "Chosen: Original"]
   tab.click("Keep the same deck")
-  expect picked(tab) == []
+  expect marked(tab) == []
 }
 
 test "an old link keeps its music, and can be played on from and shared" {
   tab = open(old_piece)
-  expect heading(tab) == "Pass 2 Flipped, up 4 3 of 12 dealt"
+  expect headings(tab)[0] == "Pass 2 Flipped, up 4 3 of 12 dealt"
   tab.click("Listen")
   wait(5s)
   expect heard().join(" ").replace("4", "") == "G B♭ D F♯ A C E A♭ B C♯ E♭ F B A♭ E"
@@ -144,7 +139,7 @@ test "an old link keeps its music, and can be played on from and shared" {
   pick(tab, :flipped)
   deal(tab, 3)
   expect heard().last() == "F4 E♭4 C♯4"
-  expect heading(tab) == "Pass 3 Flipped, up 6 0 of 12 dealt" and cards(tab, ".next") == "C♯"
+  expect headings(tab)[0] == "Pass 3 Flipped, up 6 0 of 12 dealt" and cards(tab, ".next") == "C♯"
   wait(500ms)
   friend = open_tab(tab.address(), browser: "friend")
   deal(friend, 1)
@@ -153,13 +148,13 @@ test "an old link keeps its music, and can be played on from and shared" {
 
 test "an old link's pick stays the deck that it was, though its pass is unfinished" {
   tab = open_tab(old_pick)
-  expect picked(tab) == ["Flipped, up 4", "Chosen: Flipped, up 4"]
+  expect marked(tab) == ["Flipped, up 4", "Chosen: Flipped, up 4"]
   deal(tab, 1)
   wait(500ms)
   tab.reload()
-  expect picked(tab) == ["Chosen: Flipped, up 4"]
+  expect marked(tab) == ["Chosen: Flipped, up 4"]
   deal(tab, 2)
-  expect heading(tab) == "Pass 2 Flipped, up 4 0 of 12 dealt"
+  expect headings(tab)[0] == "Pass 2 Flipped, up 4 0 of 12 dealt"
 }
 
 test "an old link's pick can be made again, or taken back" {
@@ -170,7 +165,7 @@ test "an old link's pick can be made again, or taken back" {
   tab = open_tab(old_pick)
   tab.click(button)
   deal(tab, 3)
-  expect heading(tab) == "Pass 2 {title} 0 of 12 dealt"
+  expect headings(tab)[0] == "Pass 2 {title} 0 of 12 dealt"
 }
 
 test "a pick can be taken back" {

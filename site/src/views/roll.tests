@@ -121,7 +121,7 @@ test "a thread runs from one note's head to the next one's" {
 test "a tap that brings in the second hand deals once, though the keys move under the finger" {
   tab = open_tab(berg)
   tab.resize(390, 800)
-  for key in [";", "j", "shift+p"] { tab.press(key) }
+  play(tab, "; j shift+p")
   key = tab.bounding_box("Main hand: 4 cards, octave 4")
   tab.finger_down(css("html"), key.x + 20.0, key.y + 20.0)
   tab.finger_move(css("html"), key.x + 22.0, key.y + 20.0)
@@ -131,7 +131,7 @@ test "a tap that brings in the second hand deals once, though the keys move unde
 test "a mouse that's let go beside the page lifts its key, though that key's pad has gone" {
   tab = open_tab(berg)
   tab.resize(1800, 900)
-  for key in ["shift+p", ";", ";", ";"] { tab.press(key) }
+  play(tab, "shift+p ; ; ;")
   tab.click("Play alone")
   tab.hover("Second hand: 6 cards, octave 3")
   tab.pointer_down()

@@ -1,6 +1,6 @@
 import test_tabs { BrowserTab, css, open_tab }
 import ../audio/speaker { Speaker }
-import ../helpers { Silence, berg, cards, deal, heard, open, schoenberg, webern }
+import ../helpers { Silence, berg, cards, deal, headings, heard, open, play, schoenberg, webern }
 
 with test_tabs, Speaker = Silence {}
 
@@ -26,8 +26,7 @@ test "the second hand deals from its own deck, and the dial shows who played wha
   deal(tab, 3, octave: 2, hand: "Second")
   deal(tab, 1)
   expect tab.texts(css(".partners [aria-pressed=true] strong")) == ["Main deck, flipped"]
-  expect tab.texts(css(".deck h2"))
-    == ["Pass 1 Original 1 of 12 dealt", "Partner Flipped, up 5 3 of 12 dealt"]
+  expect headings(tab) == ["Pass 1 Original 1 of 12 dealt", "Partner Flipped, up 5 3 of 12 dealt"]
   expect heard() == ["E♭2 A♭2 C♯2", "B♭4"]
   expect tab.texts(css(".pip.second-hand")) == ["C♯", "E♭", "A♭"]
   expect tab.texts(css(".pip.main-hand")) == ["B♭"]
@@ -134,7 +133,7 @@ test "a late partner's tile shows the partner of the deck in play, and says that
   expect tab.texts(css(".partners [aria-pressed=true] .notes > span")).join(" ") == "F E♭ C♯ B A♭ E"
   expect tab.is_visible("Joins at the next pass.") and tab.is_visible(warning)
   deal(tab, 3)
-  expect tab.texts(css(".deck h2"))[0] == "Pass 2 Shifted, up 10 0 of 12 dealt"
+  expect headings(tab)[0] == "Pass 2 Shifted, up 10 0 of 12 dealt"
   expect cards(tab) == "F A♭ C E G B♭ D F♯ A B C♯ E♭"
   expect tab.texts(css(".partners [aria-pressed=true] .notes > span")).join(" ") == "E♭ C♯ B A F♯ D"
   expect cards(tab, hand: "second").starts_with("E♭ C♯ B A F♯ D ") and not tab.is_visible(warning)
@@ -152,7 +151,7 @@ test "a partner's notes are said to change only while it's waiting and a deck is
     ("shift+p ; ; k right shift+p shift+p", false),
   )
   tab = open(schoenberg)
-  for key in keys.split(' ') { tab.press(key) }
+  play(tab, keys)
   expect tab.is_visible(warning) == is_warned
 }
 
@@ -161,7 +160,7 @@ test "a tile says that it's named from the main deck, and its row from the origi
   for _ in 0..2 { deal(tab, 6) }
   tab.click(css(".offers button:nth-child(3)"))
   tab.click("Flipped partner: A B F F♯ B♭ C")
-  expect tab.texts(css(".deck h2"))[1] == "Partner Flipped and reversed, up 5 0 of 12 dealt"
+  expect headings(tab)[1] == "Partner Flipped and reversed, up 5 0 of 12 dealt"
   expect cards(tab, hand: "second").starts_with("A B F F♯ B♭ C ")
   expect tab.texts(css(".partners :is(strong, small)"))
     == ["Main deck, flipped", "Main deck, reversed"]
