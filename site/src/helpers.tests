@@ -12,6 +12,8 @@ pub const schoenberg = "/#{examples.schoenberg_link}"
 pub const webern = "/#{examples.webern_link}"
 pub const eight_taps = "/#{examples.eight_taps_link}"
 
+pub const berg_cards = "G B♭ D F♯ A C E A♭ B C♯ E♭ F"
+
 // These are from before picks followed their tiles. The first pins Flipped at the ninth card, and
 // the second goes on for two more taps, into the next pass.
 pub const old_pick = "{berg}NgAANwHbGAATGQFhfAAA"

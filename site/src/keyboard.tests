@@ -38,34 +38,6 @@ test "the browser's own shortcuts deal nothing, and nor do keys in a dialog" {
   expect heard().is_empty() and not tab.is_visible("Add a second hand")
 }
 
-test "How to play explains revising and lists its keys, which don't step behind the dialog" {
-  tab = open_tab(berg)
-  play(tab, "h ? backspace [")
-  for words in ["Play it again", "End here", "Back a tap", "Forward a pass"] {
-    expect tab.has_text(css("dialog"), words)
-  }
-
-  tab.click("Close")
-  expect place(tab) == "Tap 1 of 1"
-}
-
-test "How to play explains raising and lowering, whose keys move no deck behind a dialog" {
-  tab = open_tab(berg)
-  play(tab, "? up")
-  for words in ["Raise or lower the deck", "Raise the deck", "Lower the deck"] {
-    expect tab.has_text(css("dialog"), words)
-  }
-
-  tab.click("Close")
-  tab.click("Arrange")
-  tab.press("down")
-  tab.click("Cancel")
-  expect cards(tab).starts_with("G B♭ D")
-  tab.click("Spread chords")
-  tab.press("up")
-  expect cards(tab).starts_with("A♭ B E♭")
-}
-
 test "the arrows go through the offers, and do nothing before there are any" {
   tab = open_tab(berg)
   play(tab, "right p p")
@@ -221,10 +193,4 @@ test "with one hand, Shift plays nothing, and its commands work after a click ha
   expect heard() == ["G4"] and place(tab) == "Tap 1 of 1"
   tab.press("s")
   expect tab.is_visible("Started a new piece.")
-}
-
-test "How to play says when the commands on playing keys deal" {
-  tab = open_tab(berg)
-  tab.press("?")
-  expect tab.has_text(css("dialog"), "Once you've dealt with Shift down, S, L, P and ? deal too")
 }

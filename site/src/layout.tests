@@ -1,4 +1,5 @@
-import test_tabs { BoundingBox, BrowserTab, css }
+// Where things are on the page, at many sizes.
+import test_tabs { BoundingBox, BrowserTab, css, open_tab }
 import ./audio/speaker { Speaker }
 import ./helpers {
   Screen, Silence, berg, headings, is_inside, old_piece, open, place, play, webern,
@@ -210,4 +211,115 @@ test "a laptop's window shows all of How to play" {
   dialog = tab.bounding_box(css("dialog"))
   expect is_in_view(dialog, screen)
   expect tab.bounding_boxes(css(".topics :is(p, kbd)")).all(box => is_inside(box, dialog))
+}
+
+// Each of these has to hold all of its text, and the number is how much of its foot is covered.
+const frames: List<(Text, F64)> = [
+  (".masthead", 0.0),
+  (".deck", 0.0),
+  (".note-card", 0.0),
+  (".roll", 0.0),
+  (".pad header", 4.0),
+  (".keys button", 0.0),
+  (".panel > header", 0.0),
+  (".tile", 0.0),
+  (".taps", 0.0),
+  (".strip button", 0.0),
+]
+
+const text_tags = ":is(h1, h2, p, label, small, strong, b, span, .link)"
+
+// Where there's text that's too wide for its place, or that runs over any edge of its frame.
+fn cut_off(tab: BrowserTab) -> List<Text> {
+  one_liners: List<Text> = ["html", ".tile", ".pad", ".deck h2", ".tile strong", ".panel small"]
+  var found = one_liners.filter(selector => tab.overflows_horizontally(css(selector)))
+  for (selector, covered) in frames {
+    texts = css("{selector} {text_tags}")
+    if not tab.is_visible(texts) { continue }
+    boxes = tab.bounding_boxes(css(selector))
+      .map(box => BoundingBox { ..box, height: box.height - covered })
+    if not tab.bounding_boxes(texts).all(text => boxes.any(box => is_inside(text, box))) {
+      found.push(selector)
+    }
+  }
+
+  found
+}
+
+test "nothing is cut off, and the keys stay put as a partner joins and offers come" {
+  set_time_limit(120s)
+  (width, height) = each(
+    (320, 640),
+    (360, 740),
+    (390, 800),
+    (700, 800),
+    (820, 1100),
+    (844, 390),
+    (1024, 768),
+    (1120, 760),
+    (1366, 650),
+  )
+  tab = open_tab(webern)
+  tab.set_reduced_motion(true)
+  tab.set_frame_rate(5)
+  tab.resize(width, height)
+  before = tab.bounding_box(css(".stage"))
+  expect cut_off(tab) == []
+
+  // The partner has the longest title, and each hand in turn gets to its half first.
+  play(tab, "shift+p ".repeat(4))
+  keys = tab.bounding_boxes(css(".keys"))
+  tab.press("g")
+  expect tab.is_visible("Helping the main hand catch up") and cut_off(tab) == []
+  expect tab.bounding_boxes(css(".keys")) == keys
+  play(tab, "p p a left shift+p")
+  expect tab.is_visible("Helping the second hand catch up")
+    and tab.is_visible("Leaves after this pass.")
+  expect tab.has_text(css(".chosen"), "Flipped and reversed, up") and cut_off(tab) == []
+  expect tab.bounding_box(css(".stage")) == before
+
+  play(tab, "shift+p p left")
+  expect tab.count(css(".pad")) == 2 and tab.count(css(".chosen")) == 1
+  expect tab.bounding_box(css(".stage")) == before
+  expect cut_off(tab) == []
+}
+
+fn fit(tab: BrowserTab, texts: Str, places: Str) -> Bool {
+  boxes = tab.bounding_boxes(css(places))
+  tab.bounding_boxes(css(texts)).all(text => boxes.any(box => is_inside(text, box)))
+}
+
+test "the writing fits in the dialogs, on the dial and on each of the roll's notes" {
+  set_time_limit(120s)
+  (width, height) = each((320, 640), (740, 360), (1366, 650))
+  tab = open_tab(webern)
+  tab.set_reduced_motion(true)
+  tab.set_frame_rate(5)
+  tab.resize(width, height)
+  play(tab, "p ;")
+  expect fit(tab, ".chord text", ".chord .head")
+  if width >= 700 { expect fit(tab, ".pip text", ".pip circle") }
+
+  tab.press("?")
+  expect not tab.overflows_horizontally(css("dialog, dialog div"))
+  tab.click("Close")
+  tab.click("Arrange")
+  expect not tab.overflows_horizontally(css("dialog, dialog div"))
+  expect fit(tab, ".order b", ".order .note-card")
+    and fit(tab, ".famous button > *", ".famous button")
+  tab.click("Start with this deck")
+}
+
+test "each tile's name is one line, and is clear of the tile's top edge" {
+  set_time_limit(120s)
+  (width, height) = each((320, 640), (640, 360), (1120, 760), (1366, 650))
+  tab = open_tab(each(berg, webern))
+  tab.resize(width, height)
+  tiles = tab.bounding_boxes(css(".partners .tile"))
+  for i, name in tab.bounding_boxes(css(".partners strong")) {
+    expect name.height < 20.0 and name.y - tiles[i].y >= 6.0
+  }
+
+  expect Set.of(tiles.map(tile => "{tile.y}")).size <= 2
+  expect not tab.overflows_horizontally(css(".partners, .partners *"))
 }

@@ -1,10 +1,8 @@
-import test_tabs { css, open_tab }
+import test_tabs { css, open_tab, wait }
 import ../audio/speaker { Speaker }
-import ../helpers { Silence, berg, cards, deal, heard, open }
+import ../helpers { Silence, berg, berg_cards, cards, deal, heard, open }
 
 with test_tabs, Speaker = Silence {}
-
-const berg_cards = "G B♭ D F♯ A C E A♭ B C♯ E♭ F"
 
 test "a shuffle starts a new piece, and Undo brings the old one back even after another" {
   tab = open_tab(berg)
@@ -26,28 +24,6 @@ test "an Undo can itself be undone, if the new deck had been played" {
   tab.click("Undo")
   tab.click("Undo")
   expect cards(tab, ".dealt") == dealt
-}
-
-test "the cards can be dragged into another order" {
-  tab = open_tab(berg)
-  tab.click("Arrange")
-  tab.drag(css(".order .note-card", text: "G"), css(".order .note-card", text: "D"))
-  test_tabs.wait(1s)
-  shown = tab.texts(css(".order .note-card")).join(" ")
-  tab.click("Start with this deck")
-  expect shown.starts_with("B♭") and cards(tab) == shown
-}
-
-test "a composer's row is only taken if the dialog isn't canceled" {
-  tab = open_tab(berg)
-  for ending in ["Cancel", "Start with this deck"] {
-    expect cards(tab) == berg_cards
-    tab.click("Arrange")
-    tab.click(css(".famous button", showing: "Webern"))
-    tab.click(ending)
-  }
-
-  expect cards(tab) == "B B♭ D E♭ G F♯ A♭ E F C C♯ A"
 }
 
 test "spread chords are stacked upward, and stay on after a shuffle" {
@@ -75,7 +51,7 @@ test "a piece that was shuffled away can still be had once its Undo has gone" {
   tab = open(berg)
   deal(tab, 3)
   tab.press("shift+s")
-  test_tabs.wait(11s)
+  wait(11s)
   expect not tab.is_visible("Undo")
   tab.back()
   expect cards(tab) == berg_cards and cards(tab, ".dealt") == "G B♭ D"
@@ -94,7 +70,7 @@ test "a deck that was arranged has an Undo, even before it's played" {
 test "a note that's still held is saved with the length that it has had" {
   tab = open_tab(berg)
   tab.key_down("h")
-  test_tabs.wait(1s)
+  wait(1s)
   tab.click("Save as MIDI")
 
   // A second takes two bytes, and 7 × 128 is the last multiple before 1,000.

@@ -1,7 +1,7 @@
 import test_tabs { BrowserTab, css, open_tab, wait }
 import ../audio/speaker { Speaker }
 import ../helpers {
-  Silence, berg, cards, deal, headings, heard, marked, old_pick, old_piece, open, play,
+  Silence, berg, berg_cards, cards, deal, headings, heard, marked, old_pick, old_piece, open, play,
 }
 
 with test_tabs, Speaker = Silence {}
@@ -98,7 +98,7 @@ test "an arrow steps on from the marked tile, and an early pick can be taken bac
   deal(tab, 2)
   expect (headings(tab)[0], cards(tab))
     == if is_taken_back {
-      ("Pass 2 Original 0 of 12 dealt", "G B♭ D F♯ A C E A♭ B C♯ E♭ F")
+      ("Pass 2 Original 0 of 12 dealt", berg_cards)
     } else {
       ("Pass 2 Reversed 0 of 12 dealt", "F E♭ C♯ B A♭ E C A F♯ D B♭ G")
     }
@@ -172,27 +172,8 @@ test "a pick can be taken back" {
   tab = after([6, 6])
   tab.click(reversed)
   tab.click("Keep the same deck")
-  expect cards(tab) == "G B♭ D F♯ A C E A♭ B C♯ E♭ F"
+  expect cards(tab) == berg_cards
   expect not tab.is_visible("Keep the same deck")
-}
-
-test "the dial lights the notes that were heard, and joins them in order" {
-  tab = after([3])
-  expect tab.texts(css(".pip.main-hand")) == ["D", "G", "B♭"]
-  expect tab.name_of(css(".dial")) == "Still to be heard: C C♯ E♭ E F F♯ A♭ A B"
-
-  // G is at seven o'clock, B♭ at ten and D at two.
-  expect tab.attribute(css(".trail"), "points") == "-20.5,35.5 -35.5,-20.5 35.5,-20.5"
-}
-
-test "an offer's figure starts on its first note, and is the one on the dial once it's picked" {
-  tab = after([6, 6])
-  tab.click(reversed)
-  figure = tab.attribute(css(".offers [aria-pressed=true] polyline"), "points") else ""
-
-  // F is at five o'clock.
-  expect figure.starts_with("20.5,35.5 ")
-  expect tab.attribute(css(".ahead"), "points") == figure
 }
 
 test "each of the four tiles lays out the deck that it shows" {

@@ -166,17 +166,3 @@ test "a tile says that it's named from the main deck, and its row from the origi
     == ["Main deck, flipped", "Main deck, reversed"]
   expect tab.is_visible("A row of cards is named from the original.")
 }
-
-test "each tile's name is one line, and is clear of the tile's top edge" {
-  set_time_limit(120s)
-  (width, height) = each((320, 640), (640, 360), (1120, 760), (1366, 650))
-  tab = open_tab(each(berg, webern))
-  tab.resize(width, height)
-  tiles = tab.bounding_boxes(css(".partners .tile"))
-  for i, name in tab.bounding_boxes(css(".partners strong")) {
-    expect name.height < 20.0 and name.y - tiles[i].y >= 6.0
-  }
-
-  expect Set.of(tiles.map(tile => "{tile.y}")).size <= 2
-  expect not tab.overflows_horizontally(css(".partners, .partners *"))
-}
