@@ -1,7 +1,10 @@
 import random
 import test_tabs { BrowserTab, css, open_tab, wait }
 import ./audio/speaker { Speaker }
-import ./helpers { Silence, berg, cards, deal, heard, open, piece_in_address, play, schoenberg }
+import ./helpers {
+  Silence, berg, cards, deal, eight_taps, headings, heard, open, piece_in_address, place, play,
+  schoenberg,
+}
 import ./rules/pitch
 
 with test_tabs, Speaker = Silence {}
@@ -168,4 +171,17 @@ test "however the piece is replaced, \"Play it\" is offered once, and only for a
   expect tab.count(css("button", text: "Play it")) == 1
   leave(tab, exit)
   expect tab.count(css("button", text: "Play it")) == if exit == :link { 1 } else { 0 }
+}
+
+test "a damaged link gives way to the address of the piece on show" {
+  tab = open(eight_taps)
+  tab.visit("/#7a269048b133")
+  wait(500ms)
+  expect tab.is_visible("That link is damaged, so it couldn't be opened.")
+  expect place(tab) == "Tap 8 of 8" and tab.address() == eight_taps
+}
+
+test "a link that was cut short opens as a shorter piece" {
+  tab = open(eight_taps[.."/#".size + 58])
+  expect place(tab) == "Tap 6 of 6" and headings(tab) == ["Pass 2 Flipped, up 10 9 of 12 dealt"]
 }

@@ -194,3 +194,27 @@ test "with one hand, Shift plays nothing, and its commands work after a click ha
   tab.press("s")
   expect tab.is_visible("Started a new piece.")
 }
+
+test "a key stays down behind a dialog that a button opens, until it's let go" {
+  tab = open(berg)
+  tab.key_down("h")
+  tab.click(each("How to play", "Arrange"))
+  expect tab.count(css("dialog")) == 1 and tab.count(css(".down")) == 1
+  tab.key_up("h")
+  expect tab.count(css("dialog")) == 1 and tab.count(css(".down")) == 0
+}
+
+test "the ? key lets go of a held key at once" {
+  tab = open(berg)
+  tab.key_down("h")
+  tab.press("?")
+  expect tab.count(css("dialog")) == 1 and tab.count(css(".down")) == 0
+}
+
+test "a card that's dealt with one hand counts for Shift once a second hand joins" {
+  tab = open(berg)
+  tab.key_down("shift")
+  deal(tab, 1)
+  play(tab, "p s")
+  expect heard() == ["G4", "F3 E♭3"]
+}

@@ -221,3 +221,15 @@ test "no mix of steps, listening and tried choices changes the piece" {
 
   expect midi_file(tab) == file and not heard().is_empty()
 }
+
+test "a shuffle keeps Spread chords that was only being tried, and its Undo forgets that" {
+  tab = open(eight_taps)
+  back(tab, 5)
+  tab.click("Spread chords")
+  tab.click("Shuffle")
+  expect place(tab) == "Tap 0 of 0" and tab.is_checked("Spread chords")
+  tab.click("Undo")
+  wait(500ms)
+  expect place(tab) == "Tap 8 of 8" and not tab.is_checked("Spread chords")
+  expect tab.address() == eight_taps
+}

@@ -133,3 +133,11 @@ test "a piece that strikes no held pitch again has the file that it always had" 
   ]
   expect codec.hex(write(eight_taps())) == file.join("")
 }
+
+test "neither hand's note ends or lengthens the other's of the same pitch" {
+  piece = piece_in("{berg_link}fwAANgAAcgPocwBkcgOEcwBkNwds")
+  expect played_back(write(piece)).filter(tone => tone.pitch == 67) == [
+    Tone { hand: :main, pitch: 67, start: 0, end: 4000 },
+    Tone { hand: :second, pitch: 67, start: 2000, end: 2100 },
+  ]
+}

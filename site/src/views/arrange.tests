@@ -1,6 +1,6 @@
 import test_tabs { css, open_tab, wait }
 import ../audio/speaker { Speaker }
-import ../helpers { Silence, berg, berg_cards, cards }
+import ../helpers { Silence, berg, berg_cards, cards, open }
 
 with test_tabs, Speaker = Silence {}
 
@@ -24,4 +24,17 @@ test "a composer's row is only taken if the dialog isn't canceled" {
   }
 
   expect cards(tab) == "B B♭ D E♭ G F♯ A♭ E F C C♯ A"
+}
+
+test "an arranged deck starts with one hand, and Undo brings back the partner" {
+  tab = open(berg)
+  tab.click("Reversed partner: F E♭ C♯ B A♭ E")
+  tab.click("Arrange")
+  tab.click(css(".famous button", showing: "Webern"))
+  tab.click("Start with this deck")
+  expect cards(tab) == "B B♭ D E♭ G F♯ A♭ E F C C♯ A"
+  expect tab.count(css(".pad")) == 1 and tab.count(css(".partners button")) == 4
+  tab.click("Undo")
+  expect cards(tab) == berg_cards
+  expect cards(tab, hand: "second") == "F E♭ C♯ B A♭ E C A F♯ D B♭ G"
 }

@@ -1,6 +1,6 @@
 import test_tabs { css, open_tab }
 import ../audio/speaker { Speaker }
-import ../helpers { Silence, cards, deal }
+import ../helpers { Silence, berg, cards, deal, heard, open }
 
 with test_tabs, Speaker = Silence {}
 
@@ -28,4 +28,16 @@ test "tapping any card deals the next one" {
   tab.click(css(".deck li:nth-child(9)"))
   expect cards(tab, ".dealt") == cards(tab, ":first-child")
   expect tab.count(css(".down")) == 0
+}
+
+test "a mouse that's dragged from a card onto the keys holds its note, and aims at nothing" {
+  tab = open(berg)
+  key = tab.bounding_box("Main hand: 3 cards, octave 5")
+  tab.hover(css(".deck li:first-child"))
+  tab.pointer_down()
+  tab.point_at(css("html"), key.x + 10.0, key.y + 10.0)
+  expect heard() == ["G4"] and tab.count(css(".down")) == 1 and cards(tab, ".aimed") == ""
+  tab.pointer_up()
+  tab.point_at(css("html"), key.x + 12.0, key.y + 10.0)
+  expect tab.count(css(".down")) == 0 and cards(tab, ".aimed") == "B♭ D F♯"
 }

@@ -3,8 +3,8 @@ import sha256
 import test_tabs { BrowserTab, css, wait }
 import ../audio/speaker { Speaker }
 import ../helpers {
-  Silence, berg, cards, deal, eight_taps, headings, heard, marked, midi_file, open, place, play,
-  saved,
+  Silence, berg, cards, deal, eight_taps, headings, heard, marked, midi_file, old_pick, open, place,
+  play, saved,
 }
 
 with test_tabs, Speaker = Silence {}
@@ -159,4 +159,20 @@ test "a button keeps the focus when a tap greys it, and the key that's held come
   tab.click("Raise the deck")
   tab.press("h")
   expect heard() == ["A♭4"] and tab.count(css(".down")) == 0 and tab.is_focused("Raise the deck")
+}
+
+test "moving the deck takes back an old link's pinned pick, and a reload doesn't bring it back" {
+  tab = open(old_pick)
+  deal(tab, 3)
+  expect headings(tab) == ["Pass 2 Flipped, up 4 0 of 12 dealt"]
+  expect marked(tab) == ["Chosen: Flipped, up 4"]
+  tab.press("up")
+  for _ in 0..2 {
+    expect laid_out(tab) == "Flipped, up 5: C A F C♯ B♭ G E♭ B A♭ F♯ E D" and marked(tab) == []
+    wait(500ms)
+    tab.reload()
+  }
+
+  tab.click("Keep the same deck")
+  expect laid_out(tab) == original
 }

@@ -89,3 +89,10 @@ test "each shuffle gives another deck, and one that wasn't played leaves nothing
   tab.back()
   expect cards(tab) == berg_cards
 }
+
+test "a spread chord goes back to its own octave at the top of the piano" {
+  tab = open_tab(berg)
+  tab.click("Spread chords")
+  for octave in [5, 6] { deal(tab, 6, octave: octave) }
+  expect heard() == ["G5 B♭5 D6 F♯6 A6 C5", "E6 A♭6 B6 C♯6 E♭6 F6"]
+}
