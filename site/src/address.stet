@@ -2,6 +2,7 @@
 import browser
 import router
 import widgets/toasts
+import ./fingers
 import ./playback
 import ./rules/link
 import ./rules/piece { Piece }
@@ -69,7 +70,7 @@ pub action copy_link() {
   skip if running
 
   // A chord that's still held has no length yet.
-  session.lift_all()
+  fingers.lift_all()
   write()
   if await Clipboard.write(window.location.href) {
     toasts.show("Copied a link to this deck and all that you've played.", kind: :success)

@@ -4,7 +4,7 @@ import ./audio/speaker { Speaker, WebAudio }
 import ./keyboard
 import ./playback
 import ./presses
-import ./session
+import ./recorder
 import ./views/caption { Caption }
 import ./views/cards { Decks }
 import ./views/dial { Dial }
@@ -18,7 +18,7 @@ import ./views/timeline { TapButtons, Timeline }
 
 // Nothing on the page strikes a note but the sounding of a move that's recorded or replayed.
 claim never uses Speaker.strike except [speaker.sound]
-claim never uses speaker.sound except [session.record, playback.play]
+claim never uses speaker.sound except [recorder.record, playback.play]
 
 with Speaker = WebAudio {}
 

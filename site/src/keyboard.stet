@@ -2,6 +2,7 @@
 import browser
 import widgets/shortcuts { Command }
 import ./playback
+import ./fingers
 import ./rules/form { Direction, Kind }
 import ./rules/piece { Key }
 import ./rules/revision { Stride }
@@ -99,7 +100,7 @@ pub fn key_down(event: KeyEvent) {
   if not event.repeat { session.press(:keyboard(event.code), key) }
 }
 
-pub fn key_up(event: KeyEvent) { session.lift(:keyboard(event.code)) }
+pub fn key_up(event: KeyEvent) { fingers.lift(:keyboard(event.code)) }
 
 fn run(shortcut: Shortcut) {
   match shortcut {
@@ -111,7 +112,7 @@ fn run(shortcut: Shortcut) {
     :listen => playback.listen_or_stop()
     :shuffle => session.shuffle()
     :help => {
-      session.lift_all()
+      fingers.lift_all()
       help.open()
     }
   }

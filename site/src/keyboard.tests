@@ -20,14 +20,6 @@ test "a held key sounds once, until it's let go" {
   expect tab.count(css(".down")) == 0
 }
 
-test "a held key is let go when the tab is left" {
-  tab = open_tab(berg)
-  tab.key_down("h")
-  tab.hide()
-  tab.show()
-  expect tab.count(css(".down")) == 0 and Speaker.damp.calls.size == 1
-}
-
 test "the browser's own shortcuts deal nothing, and nor do keys in a dialog" {
   tab = open_tab(berg)
   tab.press("ctrl+h")
@@ -74,15 +66,6 @@ test "the keys that aren't letters play the keys that they're printed on" {
     expect tab.texts(css(".down .letter")) == [key]
     tab.key_up(key)
   }
-}
-
-test "a held key is damped when a link replaces the piece" {
-  tab = open_tab(berg)
-  tab.key_down("h")
-  tab.visit(schoenberg)
-  expect Speaker.damp.calls.size == 1
-  tab.key_up("h")
-  expect Speaker.damp.calls.size == 1 and cards(tab).starts_with("B♭ F C")
 }
 
 test "with two hands, every key of both pads has a letter" {

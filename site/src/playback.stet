@@ -1,9 +1,11 @@
 // Plays a piece back by making its steps again, so the cards and the keys move as they did.
 import ./audio/speaker { Speaker }
-import ./rules/piece { Key, Piece }
+import ./rules/piece { Piece }
 import ./rules/revision { Stride }
 import ./rules/study
 import ./session
+import ./fingers
+import ./recorder
 
 // The last chord is left on show for this long.
 const ending = 1500ms
@@ -17,9 +19,8 @@ pub live is_playing = play.running
 
 // What the page shows, which is the playback while there is one.
 pub live shown = if @is_playing { @replay } else { session.here }
-pub live playhead = if @is_playing { @position } else { session.cut?.time() else session.playhead }
+pub live playhead = if @is_playing { @position } else { session.cut?.time() else recorder.playhead }
 pub live shows_earlier_place = not @is_playing and session.cut is not none
-pub live aim: Key? = if @is_playing { none } else { session.aim }
 
 // While the piece is playing, this is the last tap heard. The study's taps aren't the piece's.
 pub live place = if session.piece.chords.is_empty() { 0 } else { @shown.chords.size }
@@ -27,7 +28,7 @@ pub live place = if session.piece.chords.is_empty() { 0 } else { @shown.chords.s
 // `from` is an earlier place, or none for the top.
 fn start(piece: Piece, from: Int? = none) {
   stop()
-  session.lift_all()
+  fingers.lift_all()
   play(piece, from)
 }
 

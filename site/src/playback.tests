@@ -109,16 +109,6 @@ test "stopping damps every key that the playback is holding" {
   expect Speaker.damp.calls[3..].map(call => call.args.key.octave).sorted() == [2, 4, 5]
 }
 
-test "a recording starts at its first note, and cuts a wait with a key held to eight seconds" {
-  tab = open(berg)
-  wait(3s)
-  tab.key_down("h")
-  wait(20s)
-  tab.key_up("h")
-  tab.click("Listen")
-  expect tab.is_visible("0:00 of 0:08") and heard() == ["G4", "G4"]
-}
-
 test "a friend with the link hears just what was played, through every kind of move" {
   set_time_limit(120s)
   tab = open(berg)

@@ -1,5 +1,4 @@
 // The decks, laid out as cards that turn over when they're dealt.
-import ../playback
 import ../presses
 import ../rules/note { Note }
 import ../rules/pass { Pass }
@@ -7,6 +6,7 @@ import ../rules/piece { Key, Piece }
 import ../rules/round { Hand }
 import ../session
 import ./deck_buttons { DeckButtons }
+import ./surface
 
 pub view Decks(piece: Piece) {
   <section class="decks" aria-label="Decks">
@@ -25,7 +25,7 @@ pub view Decks(piece: Piece) {
 }
 
 view Row(hand: Hand, pass: Pass, piece: Piece, children: view()) {
-  live aimed = playback.aim.map(key => piece.game.round.peek(key.hand, key.count))
+  live aimed = surface.aim.map(key => piece.game.round.peek(key.hand, key.count))
 
   fn is_aimed_at(position: Int) -> Bool {
     handful = @aimed else return false

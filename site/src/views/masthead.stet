@@ -1,6 +1,7 @@
 // The title, and the buttons that act on the whole piece.
 import icons { Icon }
 import ./help
+import ../fingers
 import ../playback
 import ../rules/midi
 import ../rules/pitch { Voicing }
@@ -56,7 +57,7 @@ pub view Masthead() {
 
 fn save_midi() {
   // A chord that's still held has no length yet.
-  session.lift_all()
+  fingers.lift_all()
   Files.download(Files.from_bytes("twelve-card-piano.mid", "audio/midi", midi.write(session.piece)))
 }
 

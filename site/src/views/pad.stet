@@ -1,10 +1,10 @@
 // A hand's keys, with a row for each octave and a column for each size of handful.
+import ../fingers { Finger }
 import ../keyboard
-import ../playback
 import ../rules/piece { Key, Piece, counts }
 import ../rules/pitch { octaves_from_top }
 import ../rules/round { Hand }
-import ../session { Finger }
+import ../session
 import ./surface { Surface }
 
 pub view Pad(hand: Hand, piece: Piece) {
@@ -48,7 +48,7 @@ view KeyButton(target: Key, piece: Piece) {
   <button
     class="plain"
     class.down={piece.held.has(target)}
-    class.aimed={playback.aim == target}
+    class.aimed={surface.aim == target}
     class.beckons={
       @is_home and target.hand == :main and piece.chords.is_empty() and session.cut is none
     }
@@ -70,5 +70,5 @@ action tap(key: Key) {
   finger = Finger.keyboard("click")
   session.press(finger, key)
   await sleep(300ms)
-  session.lift(finger)
+  fingers.lift(finger)
 }

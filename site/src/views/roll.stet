@@ -32,7 +32,7 @@ pub view Roll(piece: Piece, playhead: Int, children: view()) {
               />
             }
           </g>
-          if playback.aim is some(key) and not piece.held.has(key) {
+          if surface.aim is some(key) and not piece.held.has(key) {
             ghost = piece.preview(key)
             <g class="ghost {ghost.handful.hand.name}-hand">
               <Heads pitches={ghost.pitches} x={24.0}/>

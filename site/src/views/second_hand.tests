@@ -66,16 +66,6 @@ test "a second hand that has begun finishes its deck before it changes or leaves
   expect tab.count(css(".pad")) == 1 and tab.count(css(".deck")) == 1
 }
 
-test "a key is let go even if its pad leaves while it's held" {
-  tab = duet()
-  for _ in 0..3 { deal(tab, 6) }
-  tab.click("Play alone")
-  tab.finger_down("Second hand: 6 cards, octave 3", 10.0, 10.0)
-  expect tab.count(css(".pad")) == 1 and tab.count(css(".chord.held")) == 1
-  tab.finger_up()
-  expect tab.count(css(".chord.held")) == 0
-}
-
 test "each tile shows the six cards that it lays out and plays, also after a change of deck" {
   tab = open_tab(webern)
   for _ in 0..2 { deal(tab, 6) }

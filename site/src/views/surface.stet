@@ -1,4 +1,6 @@
 // An area that deals when it's pressed. Height chooses the octave, and across chooses the count.
+import ../fingers
+import ../playback
 import ../presses
 import ../rules/piece { Key }
 import ../rules/pitch { octaves_from_top }
@@ -7,6 +9,11 @@ import ../session
 
 // A pointer has to slide this many pixels to deal again, so a shaky tap on an edge deals once.
 const least_slide = 14.0
+
+var under_mouse: Key? = none
+
+// The key that the mouse is over, whose notes are shown before they're dealt.
+pub live aim: Key? = if playback.is_playing { none } else { @under_mouse }
 
 pub view Surface(hand: Hand, counts: List<Count>, children: view(), ...div) {
   // These are places in the window, since a press can move or resize the area itself.
@@ -25,8 +32,8 @@ pub view Surface(hand: Hand, counts: List<Count>, children: view(), ...div) {
 
   fn follow(event: PointerEvent) {
     key = key_at(event)
-    if not event.touch { session.aim_at(key) }
-    held = session.key_under(:pointer(event.id)) else return
+    if not event.touch { @under_mouse = key }
+    held = fingers.key_under(:pointer(event.id)) else return
     (x, y) = @pressed_at.get(event.id) else return
     if held != key and (event.client_x - x).hypot(event.client_y - y) >= least_slide {
       press(event)
@@ -38,7 +45,7 @@ pub view Surface(hand: Hand, counts: List<Count>, children: view(), ...div) {
     on.pointerdown={if presses.may_deal(event) { press(event) }}
     on.pointermove={follow(event)}
     on.pointerup={@pressed_at.swap_remove(event.id)}
-    on.pointerleave={session.aim_at(none)}
+    on.pointerleave={@under_mouse = none}
     on.contextmenu.prevent={}
     ...
   >

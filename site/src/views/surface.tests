@@ -4,8 +4,6 @@ import ../helpers { Silence, berg, heard, open, play }
 
 with test_tabs, Speaker = Silence {}
 
-const single = "Main hand: 1 card, octave 4"
-
 test "the paper deals one card, in the octave at the pointer's height" {
   tab = open_tab(berg)
   paper = tab.bounding_box(css(".paper"))
@@ -32,25 +30,6 @@ test "sliding across the keys deals from each, but a wobble over an edge doesn't
   expect tab.count(css(".down")) == 1
 }
 
-test "two fingers hold two chords, and an interruption lets go of both" {
-  tab = open_tab("/")
-  tab.finger_down(single, 10.0, 10.0)
-  tab.finger_down("Main hand: 3 cards, octave 2", 10.0, 10.0, finger: 2)
-  expect tab.count(css(".chord.held")) == 2
-  tab.cancel_touch()
-  expect tab.count(css(".chord.held")) == 0 and Speaker.damp.calls.size == 2
-}
-
-test "a key under two fingers stays down until both are lifted" {
-  tab = open_tab("/")
-  tab.finger_down(single, 10.0, 10.0)
-  tab.finger_down(single, 30.0, 30.0, finger: 2)
-  tab.finger_up()
-  expect heard().size == 2 and tab.count(css(".down")) == 1
-  tab.finger_up(finger: 2)
-  expect tab.count(css(".down")) == 0
-}
-
 test "a tap that brings in the second hand deals once, though the keys move under the finger" {
   tab = open_tab(berg)
   tab.resize(390, 800)
@@ -59,19 +38,6 @@ test "a tap that brings in the second hand deals once, though the keys move unde
   tab.finger_down(css("html"), key.x + 20.0, key.y + 20.0)
   tab.finger_move(css("html"), key.x + 22.0, key.y + 20.0)
   expect tab.count(css(".pad")) == 2 and heard()[2..] == ["B4 C♯4 E♭4 F4"]
-}
-
-test "a mouse that's let go beside the page lifts its key, though that key's pad has gone" {
-  tab = open_tab(berg)
-  tab.resize(1800, 900)
-  play(tab, "shift+p ; ; ;")
-  tab.click("Play alone")
-  tab.hover("Second hand: 6 cards, octave 3")
-  tab.pointer_down()
-  expect tab.count(css(".pad")) == 1 and tab.count(css(".chord.held")) == 1
-  tab.point_at(css("html"), 20.0, 400.0)
-  tab.pointer_up()
-  expect tab.count(css(".chord.held")) == 0
 }
 
 test "whatever a press does to the layout, it deals once and ends when it's let go" {
