@@ -7,6 +7,7 @@ import ./playback
 import ./rules/link
 import ./rules/piece { Piece }
 import ./session
+import ./takes
 
 // What the page last wrote to the address or read from it, which there's no need to read again.
 var known = ""
@@ -21,7 +22,7 @@ task read_address {
   if text.is_empty() or text == @known { return }
   if link.read(text) is some(piece) {
     @known = text
-    session.start(piece)
+    takes.load(piece)
     if not session.piece.chords.is_empty() { @linked = session.piece_number }
   } else {
     toasts.show("That link is damaged, so it couldn't be opened.", kind: :warning)

@@ -1,10 +1,14 @@
 import widgets/toasts
 import widgets/tooltips
 import ./audio/speaker { Speaker, WebAudio }
+import ./fingers
 import ./keyboard
 import ./playback
 import ./presses
 import ./recorder
+import ./session
+import ./takes
+import ./taps
 import ./views/caption { Caption }
 import ./views/cards { Decks }
 import ./views/dial { Dial }
@@ -19,6 +23,13 @@ import ./views/timeline { TapButtons, Timeline }
 // Nothing on the page strikes a note but the sounding of a move that's recorded or replayed.
 claim never uses Speaker.strike except [speaker.sound]
 claim never uses speaker.sound except [recorder.record, playback.play]
+claim never uses recorder.record except [fingers.hold, fingers.lift]
+claim never uses fingers.hold except [taps.begin]
+
+// The piece and the place change only by way of the code that sees to the keys and the sound.
+claim never uses session.set_piece except [takes.load]
+claim never uses session.set_place except [playback.go_to]
+claim never uses session.add_step except [recorder.record]
 
 with Speaker = WebAudio {}
 

@@ -42,6 +42,8 @@ pub fn play(tab: BrowserTab, keys: Str) {
   for key in keys.words() { tab.press(key) }
 }
 
+pub fn step_back(tab: BrowserTab, taps: Int) { play(tab, "backspace ".repeat(taps)) }
+
 // Such as "Tap 4 of 8".
 pub fn place(tab: BrowserTab) -> Text { tab.texts(css(".place")).join("|") }
 

@@ -1,13 +1,15 @@
 // Playing and giving commands from a computer's keyboard.
 import browser
 import widgets/shortcuts { Command }
-import ./playback
 import ./fingers
+import ./playback
 import ./rules/form { Direction, Kind }
 import ./rules/piece { Key }
 import ./rules/revision { Stride }
 import ./rules/typing
 import ./session
+import ./takes
+import ./taps
 import ./views/help
 
 pub type Shortcut =
@@ -97,20 +99,22 @@ pub fn key_down(event: KeyEvent) {
   if event.ctrl or event.meta or event.alt or (event.shift and not @is_shift_an_octave) { return }
   key = typing.key_for(event.code, event.shift, @bindings) else return
   event.prevent_default()
-  if not event.repeat { session.press(:keyboard(event.code), key) }
+  if not event.repeat { taps.begin(:keyboard(event.code), key) }
 }
 
 pub fn key_up(event: KeyEvent) { fingers.lift(:keyboard(event.code)) }
 
 fn run(shortcut: Shortcut) {
   match shortcut {
+    // The decks on show during a playback aren't the ones that a choice would change.
+    :next_offer | :previous_offer | :move_deck(_) | :next_partner if playback.is_playing => {}
     :next_offer => step_through_offers(1)
     :previous_offer => step_through_offers(-1)
     :move_deck(direction) => session.move_deck(direction)
     :next_partner => step_through_partners()
     :step(stride) => playback.step(stride)
     :listen => playback.listen_or_stop()
-    :shuffle => session.shuffle()
+    :shuffle => takes.shuffle()
     :help => {
       fingers.lift_all()
       help.open()
@@ -121,7 +125,7 @@ fn run(shortcut: Shortcut) {
 fn step_through_offers(direction: Int) {
   game = session.here.game
   kinds = game.offers().map(offer => offer.form.kind)
-  if kinds.is_empty() or playback.is_playing { return }
+  if kinds.is_empty() { return }
   marked = kinds.find_where(kind => game.marked() == kind)
   from = marked else if direction > 0 { -1 } else { kinds.size }
   session.choose(kinds[(from + direction).floor_mod(kinds.size)])
@@ -129,7 +133,6 @@ fn step_through_offers(direction: Int) {
 
 // After the last partner comes playing alone.
 fn step_through_partners() {
-  if playback.is_playing { return }
   game = session.here.game
   relations: List<Kind> = game.partners().map(it => it.relation)
   from = relations.find_where(relation => game.partner == relation) else -1

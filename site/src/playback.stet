@@ -1,11 +1,12 @@
 // Plays a piece back by making its steps again, so the cards and the keys move as they did.
+// Going to another place is here too, since that stops a playback and counts from its last tap.
 import ./audio/speaker { Speaker }
+import ./fingers
+import ./recorder
 import ./rules/piece { Piece }
 import ./rules/revision { Stride }
 import ./rules/study
 import ./session
-import ./fingers
-import ./recorder
 
 // The last chord is left on show for this long.
 const ending = 1500ms
@@ -77,12 +78,18 @@ pub fn listen() {
   if session.piece.chords.is_empty() { return }
 
   // This ends any chord that's still held before the piece is copied, and forgets what was tried.
-  session.go_to(session.place)
+  go_to(session.place)
   start(session.piece, from: session.cut?.kept.chords.size)
 }
 
+pub fn go_to(place: Int) {
+  stop()
+  fingers.lift_all()
+  session.set_place(place)
+}
+
 pub fn step(stride: Stride) {
-  session.go_to(revision.place_after(stride, @place, session.piece.chords))
+  go_to(revision.place_after(stride, @place, session.piece.chords))
 }
 
 pub fn show_study() { start(study.on(session.piece.game.original)) }

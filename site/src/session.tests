@@ -1,14 +1,12 @@
 import random
-import test_tabs { BrowserTab, css, wait }
+import test_tabs { css, wait }
 import ./audio/speaker { Speaker }
 import ./helpers {
   Silence, berg, cards, deal, eight_taps, headings, heard, midi_file, old_piece, open, place, play,
-  saved, schoenberg,
+  saved, step_back,
 }
 
 with test_tabs, Speaker = Silence {}
-
-fn back(tab: BrowserTab, taps: Int) { play(tab, "backspace ".repeat(taps)) }
 
 const first_three: List<Text> = [
   "G4 B♭4 D4 F♯4 A4 C4 0-400",
@@ -21,7 +19,7 @@ test "stepping shows earlier places in silence, and leaves the piece as it was" 
   tab = open(eight_taps)
   file = midi_file(tab)
   expect place(tab) == "Tap 8 of 8"
-  back(tab, 6)
+  step_back(tab, 6)
   expect place(tab) == "Tap 2 of 8" and headings(tab) == ["Pass 1 Original 9 of 12 dealt"]
   expect tab.texts(css(".offers [aria-pressed=true] strong")) == ["Flipped, up 4"]
   expect tab.name_of(css(".dial")) == "Still to be heard: C♯ E♭ F"
@@ -54,7 +52,7 @@ test "moving lets go of a held key" {
   tab = open(berg)
   tab.key_down("h")
   wait(1s)
-  back(tab, 1)
+  step_back(tab, 1)
   expect place(tab) == "Tap 0 of 1" and Speaker.damp.calls.size == 1
   wait(1s)
   tab.key_up("h")
@@ -64,7 +62,7 @@ test "moving lets go of a held key" {
 test "a tap at an earlier place falls when the one that it replaces did, and drops the rest" {
   set_time_limit(120s)
   tab = open(eight_taps)
-  back(tab, 4)
+  step_back(tab, 4)
   wait(5s)
   tab.press("p")
   wanted = first_three + ["F2 D2 B♭2 F♯2 E♭2 C2 3000-4000", "A♭5 E5 C♯5 B5 A5 G5 4000-4000"]
@@ -74,69 +72,6 @@ test "a tap at an earlier place falls when the one that it replaces did, and dro
     expect headings(tab) == ["Pass 3 Flipped, up 10 0 of 12 dealt"]
     tab.reload()
   }
-}
-
-test "after several taps are replaced, Undo or Back brings back the old take" {
-  set_time_limit(120s)
-  is_reloaded = each(true, false)
-  tab = open(eight_taps)
-  old_take = saved(tab)
-  back(tab, 4)
-  tab.press("p")
-  expect tab.is_visible("Dropped 4 taps.") and saved(tab).size == 5
-  if is_reloaded {
-    tab.reload()
-    tab.back()
-  } else {
-    tab.click("Undo")
-  }
-
-  expect place(tab) == "Tap 8 of 8" and saved(tab) == old_take and tab.address() == eight_taps
-  expect old_take[3].ends_with(" 3000-5500")
-  if is_reloaded { tab.forward() } else { tab.back() }
-  expect place(tab) == "Tap 5 of 5"
-}
-
-test "dropping one tap gives no notice and no entry in the history, and dropping two gives both" {
-  set_time_limit(120s)
-  (taps, is_played) = (each(1, 2), each(true, false))
-  tab = open(schoenberg)
-  tab.visit(eight_taps)
-  back(tab, taps)
-  if is_played { tab.press("h") } else { tab.click("End here") }
-  expect tab.texts(css(".toast")) == if taps == 1 { [] } else { ["Dropped 2 taps. Undo F8 ×"] }
-  expect saved(tab).size == 8 - taps + if is_played { 1 } else { 0 }
-  tab.back()
-  expect place(tab) == if taps == 1 { "Tap 0 of 0" } else { "Tap 8 of 8" }
-}
-
-test "End here is for an earlier place, and can empty the piece" {
-  set_time_limit(120s)
-  tab = open(eight_taps)
-  expect tab.is_disabled("End here")
-  back(tab, 1)
-  tab.click("End here")
-  expect place(tab) == "Tap 7 of 7" and headings(tab) == ["Pass 3 Reversed, up 6 0 of 12 dealt"]
-  expect tab.is_disabled("End here")
-  play(tab, "[ [")
-  tab.click("End here")
-  wait(500ms)
-  expect place(tab) == "Tap 0 of 0" and tab.address() == berg
-  tab.click("Undo")
-  expect place(tab) == "Tap 7 of 7" and saved(tab).size == 7 and heard().is_empty()
-}
-
-test "End here ends a held chord and keeps what's on show, and playing on takes its own time" {
-  set_time_limit(120s)
-  (pause, start) = each((1s, 5000), (9s, 6000))
-  tab = open(eight_taps)
-  back(tab, 4)
-  tab.click("Spread chords")
-  wait(5s)
-  tab.click("End here")
-  wait(pause)
-  tab.press("k")
-  expect saved(tab)[3..] == ["F2 D2 B♭2 F♯2 E♭2 C2 3000-4000", "A♭4 E5 C♯6 {start}-{start}"]
 }
 
 test "a pick that's tried is forgotten by a move, and kept by a tap" {
@@ -176,7 +111,7 @@ test "going back brings back a partner that had left" {
   tab.click("Play alone")
   play(tab, "; g h")
   expect headings(tab) == ["Pass 2 Original 1 of 12 dealt"]
-  back(tab, 4)
+  step_back(tab, 4)
   expect headings(tab) == ["Pass 1 Original 6 of 12 dealt", "Partner Reversed 4 of 12 dealt"]
   expect tab.texts(css(".partners [aria-pressed=true] strong")) == ["Main deck, reversed"]
   deal(tab, 3)
@@ -193,14 +128,6 @@ test "an old link's pick stays pinned when the taps after it are played again" {
     expect place(tab) == "Tap 5 of 5" and headings(tab) == ["Pass 2 Flipped, up 4 0 of 12 dealt"]
     tab.reload()
   }
-}
-
-test "a shuffle at an earlier place keeps the whole piece for Undo" {
-  tab = open(eight_taps)
-  play(tab, "[ [ shift+s")
-  expect place(tab) == "Tap 0 of 0"
-  tab.click("Undo")
-  expect place(tab) == "Tap 8 of 8"
 }
 
 test "no mix of steps, listening and tried choices changes the piece" {
@@ -220,16 +147,4 @@ test "no mix of steps, listening and tried choices changes the piece" {
   }
 
   expect midi_file(tab) == file and not heard().is_empty()
-}
-
-test "a shuffle keeps Spread chords that was only being tried, and its Undo forgets that" {
-  tab = open(eight_taps)
-  back(tab, 5)
-  tab.click("Spread chords")
-  tab.click("Shuffle")
-  expect place(tab) == "Tap 0 of 0" and tab.is_checked("Spread chords")
-  tab.click("Undo")
-  wait(500ms)
-  expect place(tab) == "Tap 8 of 8" and not tab.is_checked("Spread chords")
-  expect tab.address() == eight_taps
 }

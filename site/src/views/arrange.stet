@@ -5,13 +5,14 @@ import ../rules/deck { Deck }
 import ../rules/famous
 import ../rules/note { Note }
 import ../session
+import ../takes
 import ./cards { Card }
 
 pub view Arrange(on.close) {
   var order: List<Note> = session.piece.game.original.notes
 
   fn finish() {
-    session.start_over(Deck.of(@order) else panic("a move keeps every card"))
+    takes.start_new_piece(Deck.of(@order) else panic("a move keeps every card"))
     on.close()
   }
 

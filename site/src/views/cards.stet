@@ -4,7 +4,7 @@ import ../rules/note { Note }
 import ../rules/pass { Pass }
 import ../rules/piece { Key, Piece }
 import ../rules/round { Hand }
-import ../session
+import ../taps
 import ./deck_buttons { DeckButtons }
 import ./surface
 
@@ -35,7 +35,7 @@ view Row(hand: Hand, pass: Pass, piece: Piece, children: view()) {
   // People reach for the cards themselves, so those deal too, one at a time.
   fn deal_one(event: PointerEvent) {
     if presses.may_deal(event) {
-      session.press(:pointer(event.id), Key { hand, count: 1, octave: 4 })
+      taps.begin(:pointer(event.id), Key { hand, count: 1, octave: 4 })
     }
   }
 

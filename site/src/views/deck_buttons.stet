@@ -1,5 +1,6 @@
 // The buttons that raise and lower the main deck.
 import icons { Icon }
+import ../playback
 import ../rules/form { Direction }
 import ../session
 
@@ -17,15 +18,15 @@ pub view DeckButtons(is_further_down: Bool = false) {
 }
 
 view DeckButton(direction: Direction, label: Str, keys: Str, children: view()) {
+  live can_move = session.here.game.can_move_deck() and not playback.is_playing
+
   // A button that was really disabled would lose the focus at the next tap.
   <button
     class="icon"
     aria-label={label}
-    aria-disabled={not session.can_move_deck}
-    data-tip={
-      if session.can_move_deck { "{label} ({keys})" } else { "{label} before a pass begins" }
-    }
-    on.click={session.move_deck(direction)}
+    aria-disabled={not @can_move}
+    data-tip={if @can_move { "{label} ({keys})" } else { "{label} before a pass begins" }}
+    on.click={if @can_move { session.move_deck(direction) }}
   >
     children()
   </button>

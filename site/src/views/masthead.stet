@@ -1,13 +1,14 @@
 // The title, and the buttons that act on the whole piece.
 import icons { Icon }
-import ./help
+import ../address
 import ../fingers
 import ../playback
 import ../rules/midi
 import ../rules/pitch { Voicing }
 import ../session
 import ./arrange { Arrange }
-import ../address
+import ./help
+import ../takes
 
 pub view Masthead() {
   var is_arranging = false
@@ -18,7 +19,7 @@ pub view Masthead() {
       <p>"No note returns until all twelve are played."</p>
     </hgroup>
     <div class="tools" role="group" aria-label="Deck">
-      <button data-tip="Start a new piece with a new deck" on.click={session.shuffle()}>
+      <button data-tip="Start a new piece with a new deck" on.click={takes.shuffle()}>
         <Icon name={icons.shuffle}/>
         <span>"Shuffle"</span>
       </button>

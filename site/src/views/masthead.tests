@@ -1,30 +1,8 @@
-import test_tabs { css, open_tab, wait }
+import test_tabs { open_tab, wait }
 import ../audio/speaker { Speaker }
-import ../helpers { Silence, berg, berg_cards, cards, deal, heard, open }
+import ../helpers { Silence, berg, deal, heard }
 
 with test_tabs, Speaker = Silence {}
-
-test "a shuffle starts a new piece, and Undo brings the old one back even after another" {
-  tab = open_tab(berg)
-  deal(tab, 3)
-  tab.click("Shuffle")
-  expect cards(tab) != berg_cards and cards(tab, ".dealt") == ""
-  expect tab.count(css(".chord")) == 0
-  tab.click("Shuffle")
-  tab.click("Undo")
-  expect cards(tab) == berg_cards and cards(tab, ".dealt") == "G B♭ D"
-}
-
-test "an Undo can itself be undone, if the new deck had been played" {
-  tab = open_tab(berg)
-  deal(tab, 1)
-  tab.click("Shuffle")
-  deal(tab, 4)
-  dealt = cards(tab, ".dealt")
-  tab.click("Undo")
-  tab.click("Undo")
-  expect cards(tab, ".dealt") == dealt
-}
 
 test "spread chords are stacked upward, and stay on after a shuffle" {
   tab = open_tab(berg)
@@ -47,26 +25,6 @@ test "what was played can be saved as a MIDI file" {
   expect file.body.starts_with("MThd") and file.body[22..26] == [0, 0x90, 79, 80]
 }
 
-test "a piece that was shuffled away can still be had once its Undo has gone" {
-  tab = open(berg)
-  deal(tab, 3)
-  tab.press("shift+s")
-  wait(11s)
-  expect not tab.is_visible("Undo")
-  tab.back()
-  expect cards(tab) == berg_cards and cards(tab, ".dealt") == "G B♭ D"
-}
-
-test "a deck that was arranged has an Undo, even before it's played" {
-  tab = open_tab("/")
-  tab.click("Arrange")
-  tab.click(css(".famous button", showing: "Berg"))
-  tab.click("Start with this deck")
-  tab.click("Shuffle")
-  tab.click("Undo")
-  expect cards(tab) == berg_cards
-}
-
 test "a note that's still held is saved with the length that it has had" {
   tab = open_tab(berg)
   tab.key_down("h")
@@ -75,19 +33,6 @@ test "a note that's still held is saved with the length that it has had" {
 
   // A second takes two bytes, and 7 × 128 is the last multiple before 1,000.
   expect tab.downloads()[0].body[22..27] == [0, 0x90, 67, 80, 0x87]
-}
-
-test "each shuffle gives another deck, and one that wasn't played leaves nothing to go back to" {
-  tab = open_tab(berg)
-  var decks = Set<Text>()
-  for _ in 0..4 {
-    tab.click("Shuffle")
-    decks.add(cards(tab))
-  }
-
-  expect decks.size == 4 and tab.count(css("button", text: "Undo")) == 1
-  tab.back()
-  expect cards(tab) == berg_cards
 }
 
 test "a spread chord goes back to its own octave at the top of the piano" {

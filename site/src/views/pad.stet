@@ -5,6 +5,7 @@ import ../rules/piece { Key, Piece, counts }
 import ../rules/pitch { octaves_from_top }
 import ../rules/round { Hand }
 import ../session
+import ../taps
 import ./surface { Surface }
 
 pub view Pad(hand: Hand, piece: Piece) {
@@ -68,7 +69,7 @@ action tap(key: Key) {
   restart if running
 
   finger = Finger.keyboard("click")
-  session.press(finger, key)
+  taps.begin(finger, key)
   await sleep(300ms)
   fingers.lift(finger)
 }

@@ -45,7 +45,7 @@ pub view Strip() {
 
   fn go_to(pass: Int) {
     @pressed = pass
-    session.go_to(revision.start_of(pass, session.piece.chords))
+    playback.go_to(revision.start_of(pass, session.piece.chords))
   }
 
   <div id="strip" class="strip" role="group" aria-label="Passes" on.scroll={@scrolled = event.left}>

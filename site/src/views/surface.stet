@@ -5,7 +5,7 @@ import ../presses
 import ../rules/piece { Key }
 import ../rules/pitch { octaves_from_top }
 import ../rules/round { Count, Hand }
-import ../session
+import ../taps
 
 // A pointer has to slide this many pixels to deal again, so a shaky tap on an edge deals once.
 const least_slide = 14.0
@@ -27,7 +27,7 @@ pub view Surface(hand: Hand, counts: List<Count>, children: view(), ...div) {
 
   fn press(event: PointerEvent) {
     @pressed_at[event.id] = (event.client_x, event.client_y)
-    session.press(:pointer(event.id), key_at(event))
+    taps.begin(:pointer(event.id), key_at(event))
   }
 
   fn follow(event: PointerEvent) {

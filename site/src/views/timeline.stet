@@ -3,6 +3,7 @@ import icons { Icon }
 import ../playback
 import ../rules/revision { Stride }
 import ../session
+import ../takes
 import ./deck_buttons { DeckButtons }
 import ./strip { Strip }
 
@@ -20,7 +21,7 @@ pub view Timeline() {
     <button
       class="end-here"
       disabled={session.cut is none or playback.is_playing}
-      on.click={session.end_here()}
+      on.click={takes.end_here()}
     >
       "End here"
     </button>
