@@ -1,6 +1,6 @@
 // What a tap sets off, whether a key, a pointer or a screen reader made it.
 import ./fingers { Finger }
-import ./keyboard
+import ./keymap
 import ./playback
 import ./recorder
 import ./rules/piece { Key }
@@ -9,7 +9,7 @@ import ./takes
 
 // Deals the key's cards, which ring until the finger is lifted.
 pub fn begin(finger: Finger, key: Key) {
-  keyboard.note_deal()
+  keymap.note_deal()
   playback.stop()
   fingers.lift(finger)
   if session.cut?.wait is some(wait) {

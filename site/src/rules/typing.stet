@@ -40,13 +40,6 @@ fn with_shift(plain: Binding) -> Binding? {
   Binding { ..plain, needs_shift: true, label: "⇧{plain.label}", key: Key { ..plain.key, hand } }
 }
 
-// Shift changes only the keys that have a binding which needs it.
-pub fn key_for(code: Str, has_shift: Bool, bindings: [Binding]) -> Key? {
-  plain = bindings.first_where(it => it.code == code and not it.needs_shift)
-  shifted = bindings.first_where(it => it.code == code and it.needs_shift)
-  if has_shift and shifted is not none { shifted?.key } else { plain?.key }
-}
-
 fn code_of(label: Str) -> Text {
   match label {
     ";" => "Semicolon"

@@ -1,7 +1,7 @@
 // How to play, and what the rules are.
 import widgets/dialog { Dialog }
 import widgets/shortcuts
-import ../keyboard
+import ../keymap
 
 var is_open = false
 
@@ -58,7 +58,7 @@ pub view Help() {
           "needs Shift for one octave, marked ⇧, and the other keys play on. Once you've dealt "
           "with Shift down, S, L, P and ? deal too, until you let it go."
         </Topic>
-        <shortcuts.Sheet commands={keyboard.commands}/>
+        <shortcuts.Sheet commands={keymap.sheet}/>
       </div>
     </Dialog>
   }

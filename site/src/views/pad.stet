@@ -1,6 +1,6 @@
 // A hand's keys, with a row for each octave and a column for each size of handful.
 import ../fingers { Finger }
-import ../keyboard
+import ../keymap
 import ../rules/piece { Key, Piece, counts }
 import ../rules/pitch { octaves_from_top }
 import ../rules/round { Hand }
@@ -61,7 +61,7 @@ view KeyButton(target: Key, piece: Piece) {
     <span class="fan" style.--count={target.count}>
       for i in 0..target.count { <i style.--place={i}></i> }
     </span>
-    if keyboard.label_of(target) is some(label) { <span class="letter">{label}</span> }
+    if keymap.label_of(target) is some(label) { <span class="letter">{label}</span> }
   </button>
 }
 
