@@ -23,6 +23,9 @@ pub const old_piece = "{old_pick}GAKTGQFhGAAgGQE4"
 // controls. Its animations are off, so that what's measured is at rest.
 pub data Screen { width: Int, height: Int, is_touched: Bool = true, is_animated: Bool = false }
 
+pub const phone = Screen { width: 390, height: 664 }
+pub const tablet = Screen { width: 1024, height: 768 }
+
 // Opens a tab that draws only two frames a second, which keeps a long test quick.
 pub fn open(address: Str, screen: Screen? = none) -> BrowserTab {
   tab = open_blank_tab()

@@ -44,6 +44,8 @@ view Row(hand: Hand, pass: Pass, piece: Piece, children: view()) {
       children()
       <small>"{pass.dealt()} of 12 dealt"</small>
     </h2>
+    // An element that hears both of these keeps a pointer until it's let go. So a drag from a card
+    // doesn't aim at the keys or the paper that it crosses.
     <ol on.pointerdown={deal_one(event)} on.pointermove={}>
       for position, face in pass.deck.notes key (position, face) {
         <li
