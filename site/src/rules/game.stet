@@ -10,21 +10,22 @@ import ./pass { Pass }
 import ./round { Count, Hand, Handful, Round }
 
 // Decks are offered once the main hand has dealt this many cards.
-pub const offers_open_at = 9
+const offers_open_at = 9
 
 // A player picks a tile, and gets whichever deck that shows when the pass ends. Old links pinned
-// the deck that it showed at the time. Raising or lowering the deck puts the `moved` one in place
-// of either.
-pub type Pick = tile(Kind) | pinned(Form) | moved(Form)
+// the deck that it showed at the time.
+pub type Pick = tile(Kind) | pinned(Form)
 
 // The next round is laid out as soon as one is complete, so there's always a card to deal.
-// `pick` lasts until the first card of the round that it's for. `partner` is how the second hand's
+// `pick` lasts until the first card of the round that it's for. So does `has_moved_deck`, which
+// says that the deck was raised or lowered between two rounds. `partner` is how the second hand's
 // deck should stand to the main one, if there's to be a second hand.
 pub type Game {
   pub readonly original: Deck,
   pub readonly finished: List<Round> = [],
   pub readonly round: Round,
   pub readonly pick: Pick? = none,
+  pub readonly has_moved_deck: Bool = false,
   pub readonly partner: Kind? = none,
 }
   claim not @round.is_complete() and is_from(@round, @original)
@@ -37,8 +38,12 @@ pub type Game {
   claim repeats_none_in_twelve(@heard()) and (@heard().size - @round.heard.size) % 12 == 0
   // There's a pick only while decks are offered, so each is good for one change of deck.
   claim if @round.main.dealt() < 9 and not @is_between_rounds() { @pick is none }
-  // A round begins with the deck that was picked, or else with the one before.
-  claim if @is_between_rounds() { @round.main.form == form_after(@latest(), @pick, @original) }
+  // A deck that was moved takes the place of any pick, and is good for one change of deck too.
+  claim if @has_moved_deck { @is_between_rounds() and @pick is none }
+  // Any other round begins with the deck that was picked, or else with the one before.
+  claim if @is_between_rounds() and not @has_moved_deck {
+    @round.main.form == form_after(@latest(), @pick, @original)
+  }
   // The partner that's picked always has a tile, whichever deck the main hand has gone on to.
   claim if @partner is some(relation) { partners.exists(relation, @round.main.form, @original) }
   // Until it's too late to change it, as it never is when a round begins, the second hand has the
@@ -96,6 +101,7 @@ pub fn Game.deal(edit self, asked: Hand, count: Count) -> Handful {
 
   claim @heard() == old @heard() + result.notes
   claim @pick == if old @is_between_rounds() { none } else { old @pick }
+  claim not @has_moved_deck
   claim if @pick is not some(:tile(_)) { @next() == old @next() }
   claim @partner == old @partner
   claim if @finished.size > old @finished.size {
@@ -106,7 +112,7 @@ pub fn Game.deal(edit self, asked: Hand, count: Count) -> Handful {
   claim @latest().main.deck == old @round.main.deck
     and @latest().second?.deck == old @round.second?.deck
 
-  if @is_between_rounds() { @pick = none }
+  if @is_between_rounds() { (@pick, @has_moved_deck) = (none, false) }
   handful = @round.deal(asked, count)
   if @round.is_complete() {
     next = form_after(@round, @pick, @original)
@@ -123,7 +129,7 @@ fn form_after(round: Round, pick: Pick?, original: Deck) -> Form {
   match pick {
     none => round.main.form
     some(:tile(kind)) => offers.best_of_kind(kind, round.heard, original).form
-    some(:pinned(form)) | some(:moved(form)) => form
+    some(:pinned(form)) => form
   }
 }
 
@@ -184,30 +190,27 @@ pub fn Game.offers(self) -> List<Offer> {
 
 // The main hand's deck for the round after the latest, as things stand.
 pub fn Game.next(self) -> Form {
-  claim if @pick is none { result == @latest().main.form }
+  claim if @has_moved_deck { result == @round.main.form }
+  claim if @pick is none and not @has_moved_deck { result == @latest().main.form }
   claim if @pick is some(:pinned(form)) { result == form }
-  claim if @pick is some(:moved(form)) { result == form }
   claim every offer in @offers() {
     if @pick == Pick.tile(offer.form.kind) { result == offer.form }
   }
 
-  form_after(@latest(), @pick, @original)
+  if @has_moved_deck { @round.main.form } else { form_after(@latest(), @pick, @original) }
 }
 
-// The tile that shows the deck that's picked. A pinned deck may be on none, and a moved one marks
-// none.
+// The tile that shows the deck that's picked. A pinned deck may be on none.
 pub fn Game.marked(self) -> Kind? {
-  claim if @pick is none or @pick is some(:moved(_)) { result is none }
+  claim if @pick is none { result is none }
   claim if @pick is some(:tile(kind)) { result == kind }
   claim every offer in @offers() {
-    is_picked = @pick is not none and @pick is not some(:moved(_))
-    (result == offer.form.kind) == (is_picked and offer.form == @next())
+    (result == offer.form.kind) == (@pick is not none and offer.form == @next())
   }
 
   match try @pick {
     :tile(kind) => kind
     :pinned(form) => if @offers().any(offer => offer.form == form) { form.kind } else { none }
-    :moved(_) => none
   }
 }
 
@@ -225,7 +228,7 @@ pub fn Game.choose(edit self, kind: Kind?) {
   }
 
   claim if old @is_between_rounds() { @round.main.form == @next() } else { @round == old @round }
-  claim @heard() == old @heard() and @partner == old @partner
+  claim @heard() == old @heard() and @partner == old @partner and not @has_moved_deck
 
   pick = if @offers().is_empty() { none } else { kind.map(picked => Pick.tile(picked)) }
   if @is_between_rounds() {
@@ -234,7 +237,7 @@ pub fn Game.choose(edit self, kind: Kind?) {
     @round = lay_out(next, @partner, @original)
   }
 
-  @pick = pick
+  (@pick, @has_moved_deck) = (pick, false)
 }
 
 // Picks the very deck that this tile shows now, whatever is dealt afterward.
@@ -246,7 +249,7 @@ pub fn Game.pin(edit self, kind: Kind) {
 
   claim if (old @offers()).is_empty() { @pick is none }
   claim if old @is_between_rounds() { @round.main.form == @next() } else { @round == old @round }
-  claim @heard() == old @heard() and @partner == old @partner
+  claim @heard() == old @heard() and @partner == old @partner and not @has_moved_deck
 
   @choose(kind)
   if @pick is not none { @pick = Pick.pinned(@next()) }
@@ -282,9 +285,9 @@ pub fn Game.move_deck(edit self, direction: Direction) {
   if not @can_move_deck() { return }
   moved = @round.main.form.moved(direction)
   proof partner_follows(@partner, @round.main.form, moved, @original)
-  pick: Pick? = if @is_between_rounds() { :moved(moved) } else { none }
+  is_between_rounds = @is_between_rounds()
   @round = lay_out(moved, @partner, @original)
-  @pick = pick
+  (@pick, @has_moved_deck) = (none, is_between_rounds)
 }
 
 // The cards are a semitone away in a deck of the same kind, no tile is marked, and the partner that
@@ -292,6 +295,8 @@ pub fn Game.move_deck(edit self, direction: Direction) {
 pub spec fn Game.is_moved(self, direction: Direction, before: Game) -> Bool {
   deck.is_moved_by(if direction == :up { 1 } else { -1 }, @round.main.deck, before.round.main.deck)
     and @round.main.form.kind == before.round.main.form.kind
+    and @pick is none
+    and @has_moved_deck == @is_between_rounds()
     and @marked() is none
     and @next() == @round.main.form
     and @can_move_deck()
@@ -310,7 +315,7 @@ pub fn Game.partners(self) -> List<Partner> {
 // Asks for a second hand, or for none. If it's too late for this round, that waits for the next.
 pub fn Game.invite(edit self, partner: Kind?) {
   claim every hand: Hand { @played(hand) == old @played(hand) }
-  claim @pick == old @pick and @next() == old @next()
+  claim @pick == old @pick and @has_moved_deck == old @has_moved_deck and @next() == old @next()
   claim @round.main == old @round.main and @heard() == old @heard()
   claim if partner is none or partner == Kind.reversed { @partner == partner }
 

@@ -117,18 +117,22 @@ pub fn Piece.apply(edit self, step: Step) {
   claim @voicing == if step.move is :voice(voicing) { voicing } else { old @voicing }
 
   // A pick stays until it's replaced or taken back, or for a deck, until its pass begins.
+  // So does a deck that was moved.
   claim if step.move is not :choose(_)
       and step.move is not :pin(_)
       and step.move is not :move_deck(_) {
     is_used_up = step.move is :press(_) and (old @game).is_between_rounds()
     is_renewed = step.move is :press(_) and @game.pick is some(:tile(_))
     @game.pick == (if is_used_up { none } else { old @game.pick })
+      and @game.has_moved_deck == (old @game.has_moved_deck and not is_used_up)
       and (is_renewed or @game.next() == (old @game).next())
   }
 
   claim if step.move is not :invite(_) { @game.partner == old @game.partner }
   claim if step.move is :choose(none) {
-    @game.pick is none and @game.next() == (old @game).latest().main.form
+    @game.pick is none
+      and not @game.has_moved_deck
+      and @game.next() == (old @game).latest().main.form
   }
 
   claim if step.move is :invite(none) { @game.partner is none }

@@ -1,7 +1,7 @@
 // The decks on offer for the next pass.
 import ../rules/form { Form, Kind }
-import ../rules/game { Game, offers_open_at }
-import ../rules/note
+import ../rules/game { Game }
+import ../rules/note { Note }
 import ../rules/offers { Offer, longest_link }
 import ../session
 import ./dial { Figure }
@@ -13,15 +13,15 @@ pub view NextDeck(game: Game) {
     <header>
       <h2>"Next deck"</h2>
       <small role="status">
-        {guidance(game)}
-        if not @offers.is_empty() {
+        if @offers.is_empty() {
+          "Offered from the ninth card of each pass."
+        } else {
+          "You just heard {note.names(just_heard(game))}."
           <span class="advice">" Pick a deck that begins there."</span>
         }
       </small>
-      if game.pick is not none {
-        if game.pick is not some(:moved(_)) {
-          <span class="chosen">"Chosen: {game.next().title()}"</span>
-        }
+      if game.pick is not none { <span class="chosen">"Chosen: {game.next().title()}"</span> }
+      if game.pick is not none or game.has_moved_deck {
         <button class="link" on.click={session.choose(none)}>"Keep the same deck"</button>
       }
     </header>
@@ -42,11 +42,9 @@ pub view NextDeck(game: Game) {
   </section>
 }
 
-fn guidance(game: Game) -> Text {
-  latest = game.latest()
-  if latest.main.dealt() < offers_open_at { return "Offered from the ninth card of each pass." }
-  just_heard = latest.heard[latest.heard.size - longest_link..]
-  "You just heard {note.names(just_heard)}."
+fn just_heard(game: Game) -> List<Note> {
+  heard = game.latest().heard
+  heard[heard.size - longest_link..]
 }
 
 table explanation(kind: Kind) -> Str {
