@@ -115,9 +115,8 @@ pub fn Game.deal(edit self, asked: Hand, count: Count) -> Handful {
   if @is_between_rounds() { (@pick, @has_moved_deck) = (none, false) }
   handful = @round.deal(asked, count)
   if @round.is_complete() {
-    next = form_after(@round, @pick, @original)
-    proof partner_follows(@partner, @round.main.form, next, @original)
-    @finished.push(replace(edit @round, lay_out(next, @partner, @original)))
+    next = lay_out(form_after(@round, @pick, @original), @round, @partner, @original)
+    @finished.push(replace(edit @round, next))
   }
 
   handful
@@ -133,23 +132,22 @@ fn form_after(round: Round, pick: Pick?, original: Deck) -> Form {
   }
 }
 
-fn lay_out(main: Form, partner: Kind?, original: Deck) -> Round {
-  proved require if partner is some(relation) { partners.exists(relation, main, original) }
+// A round on the deck `main`, to follow or replace the one `before`. The partner changes to match.
+fn lay_out(main: Form, before: Round, partner: Kind?, original: Deck) -> Round {
+  proved require if partner is some(relation) {
+    partners.exists(relation, before.main.form, original)
+  }
+
+  claim if partner is some(relation) { partners.exists(relation, result.main.form, original) }
   claim seats_tile(result, partner, original)
+
+  if partner is some(relation) {
+    proof partners.follows(relation, before.main.form, main, original)
+  }
 
   var round = Round(Pass(main, original))
   round.seat(second_pass(main, partner, original))
   round
-}
-
-proof fn partner_follows(partner: Kind?, from: Form, to: Form, original: Deck) {
-  claim if partner is some(relation) and partners.exists(relation, from, original) {
-    partners.exists(relation, to, original)
-  }
-
-  if partner is some(relation) and partners.exists(relation, from, original) {
-    partners.follows(relation, from, to, original)
-  }
 }
 
 fn second_pass(main: Form, partner: Kind?, original: Deck) -> Pass? {
@@ -232,9 +230,7 @@ pub fn Game.choose(edit self, kind: Kind?) {
 
   pick = if @offers().is_empty() { none } else { kind.map(picked => Pick.tile(picked)) }
   if @is_between_rounds() {
-    next = form_after(@latest(), pick, @original)
-    proof partner_follows(@partner, @round.main.form, next, @original)
-    @round = lay_out(next, @partner, @original)
+    @round = lay_out(form_after(@latest(), pick, @original), @round, @partner, @original)
   }
 
   (@pick, @has_moved_deck) = (pick, false)
@@ -283,10 +279,8 @@ pub fn Game.move_deck(edit self, direction: Direction) {
   claim if old @can_move_deck() { @is_moved(direction, old self) } else { self == old self }
 
   if not @can_move_deck() { return }
-  moved = @round.main.form.moved(direction)
-  proof partner_follows(@partner, @round.main.form, moved, @original)
   is_between_rounds = @is_between_rounds()
-  @round = lay_out(moved, @partner, @original)
+  @round = lay_out(@round.main.form.moved(direction), @round, @partner, @original)
   (@pick, @has_moved_deck) = (none, is_between_rounds)
 }
 
