@@ -19,7 +19,11 @@ pub type Voicing = close | spread
 
 pub fn note_of(pitch: Pitch) -> Note { pitch % 12 }
 
-pub fn octave_of(pitch: Pitch) -> Octave { pitch / 12 - 1 }
+pub fn octave_of(pitch: Pitch) -> Octave {
+  claim pitch == 60 + 12 * (result - 4) + note_of(pitch)
+
+  pitch / 12 - 1
+}
 
 pub fn name(pitch: Pitch) -> Text { "{note.name(note_of(pitch))}{octave_of(pitch)}" }
 
@@ -39,14 +43,6 @@ pub spec fn is_placed(pitches: [Pitch], notes: [Note], octave: Octave, voicing: 
 
 pub fn voice(notes: [Note], octave: Octave, voicing: Voicing) -> List<Pitch> {
   claim result.map(note_of) == notes
-  claim every i, pitch in result {
-    if i == 0 or voicing == :close {
-      octave_of(pitch) == octave
-    } else {
-      octave_of(pitch) >= octave
-    }
-  }
-
   claim is_placed(result, notes, octave, voicing)
 
   var pitches = List<Pitch>()

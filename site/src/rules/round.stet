@@ -30,9 +30,8 @@ pub type Round {
     }
   }
   claim if (@second?.dealt() else 0) == 0 { @heard == @main.played }
-  claim match @second {
-    none => @heard == @main.played
-    some(second) => partners.fills_in(second.deck, @main.deck)
+  claim if @second is some(second) {
+    partners.fills_in(second.deck, @main.deck)
       and are_in_step(@main, second)
       and came_from(@heard, @main, second)
   }
