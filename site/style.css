@@ -21,7 +21,8 @@
 .piano dialog kbd { color: var(--ivory); }
 
 /* A notice covers no control. So it scrolls with the page, stands aside for a dialog, and gives way
-   to three newer ones. A wide window has room for it beside the title. */
+   to three newer ones. A wide window has room for it beside the title. Stet's list has
+   `position: fixed` in its style attribute, which only !important can override. */
 .toasts { position: absolute !important; --toasts-inset: 10px auto auto calc(50vw - 19rem); }
 .toast:nth-child(n + 4), dialog .toast { display: none; }
 
@@ -96,6 +97,10 @@ body {
 .panel > header { display: flex; align-items: baseline; gap: 0 10px; min-width: 0; height: 22px; white-space: nowrap; }
 .panel > header h2 { flex: none; }
 .panel > header small { overflow: hidden; text-overflow: ellipsis; }
+
+/* A button that lies straight on the table. */
+.on-felt { min-height: 0; border-color: #fff3; background: #0003; color: var(--ivory); touch-action: manipulation; }
+.on-felt:enabled:not([aria-disabled="true"]):hover { background: #fff2; }
 
 /* A deck that can be picked. */
 .tile {

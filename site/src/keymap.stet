@@ -26,7 +26,7 @@ type UnderShift =
   | on_playing_key
   | unchanged
 
-type Command { id: Shortcut, label: Text, keys: Keys, under_shift: UnderShift }
+pub type Command { id: Shortcut, pub readonly label: Text, keys: Keys, under_shift: UnderShift }
 
 fn Command.new(id: Shortcut, label: Str, take keys: Keys, take under_shift: UnderShift) -> Command {
   Command { id, label, keys, under_shift }
@@ -123,4 +123,19 @@ pub const sheet: List<shortcuts.Command<Shortcut>> = commands.map(it => it.bound
 // Where both halves of the keyboard play a key, this gives the right half's label.
 pub fn label_of(key: Key) -> Text? {
   @bindings.filter(binding => binding.key == key).map(binding => binding.label).last()
+}
+
+pub fn command_for(id: Shortcut) -> Command {
+  commands.first_where(command => command.id == id) else panic("every shortcut is listed")
+}
+
+// As a keyboard prints them, such as "Shift+Backspace" or "↑".
+pub fn Command.printed_keys(self) -> Text { @keys.split('+').list().map(printed).join("+") }
+
+fn printed(name: Str) -> Text {
+  match name {
+    "up" => "↑"
+    "down" => "↓"
+    else => name[..1].upper_ascii() + name[1..]
+  }
 }

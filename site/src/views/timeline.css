@@ -1,21 +1,9 @@
 .timeline, .taps { display: flex; align-items: center; gap: 4px; }
 
-button {
-  flex: none;
-  height: 36px;
-  min-height: 0;
-  padding-block: 0;
-  border-color: #fff3;
-  background: #0003;
-  color: var(--ivory);
-  touch-action: manipulation;
-}
-
-button.icon { width: 40px; min-width: 0; padding: 0; }
-button:enabled:not([aria-disabled="true"]):hover { background: #fff2; }
-button[aria-disabled="true"] { opacity: 0.4; cursor: default; }
+.step, .end-here { flex: none; height: 36px; }
+.step { width: 40px; }
 .timeline > :global(.strip) { margin-inline: 8px; }
-.end-here { margin-inline-start: auto; font-size: 0.85rem; }
+.end-here { margin-inline-start: auto; padding-block: 0; font-size: 0.85rem; }
 
 /* Its width is fixed, so that the buttons stay still as the numbers change. */
 .place {
@@ -52,13 +40,13 @@ button[aria-disabled="true"] { opacity: 0.4; cursor: default; }
     color: var(--ivory);
   }
 
-  .on-roll button.icon { flex: 1; width: 100%; background: #fff1; }
+  .on-roll .step { flex: 1; width: 100%; background: #fff1; }
   .on-roll .place { width: auto; font-size: 10px; }
   .place span { display: block; }
 }
 
 @media (width >= 560px) and (height < 500px) {
   .on-roll { inset: 0 0 auto; flex-direction: row; justify-content: end; width: auto; height: var(--stage-top); padding: 0 0 2px; }
-  .on-roll button.icon { flex: none; width: 54px; }
+  .on-roll .step { flex: none; width: 54px; }
   .on-roll .place { width: 64px; font-size: 0.75rem; }
 }

@@ -1,25 +1,22 @@
 // The place in the piece, and the ways to move it.
-import icons { Icon }
+import icons { Drawing }
 import ../playback
 import ../rules/revision { Stride }
 import ../session
 import ../takes
+import ./command_button { CommandButton }
 import ./deck_buttons { DeckButtons }
 import ./strip { Strip }
 
 pub view Timeline() {
   <section class="timeline" aria-label="Place in the piece">
-    <StepButton stride={:pass_back} label="Back a pass" keys="[">
-      <Icon name={icons.chevrons_left}/>
-    </StepButton>
+    <StepButton stride={:pass_back} icon={icons.chevrons_left}/>
     <TapButtons/>
-    <StepButton stride={:pass_forward} label="Forward a pass" keys="]">
-      <Icon name={icons.chevrons_right}/>
-    </StepButton>
+    <StepButton stride={:pass_forward} icon={icons.chevrons_right}/>
     <Strip/>
     <DeckButtons is_further_down={true}/>
     <button
-      class="end-here"
+      class="end-here on-felt"
       disabled={session.cut is none or playback.is_playing}
       on.click={takes.end_here()}
     >
@@ -31,29 +28,22 @@ pub view Timeline() {
 // A phone's timeline is below its screen, so it shows these on the roll instead.
 pub view TapButtons(is_on_roll: Bool = false) {
   <div class="taps" class.on-roll={is_on_roll}>
-    <StepButton stride={:tap_back} label="Back a tap" keys="Backspace">
-      <Icon name={icons.chevron_left}/>
-    </StepButton>
+    <StepButton stride={:tap_back} icon={icons.chevron_left}/>
     <p class="place">"Tap {playback.place} " <span>"of {session.piece.chords.size}"</span></p>
-    <StepButton stride={:tap_forward} label="Forward a tap" keys="Shift+Backspace">
-      <Icon name={icons.chevron_right}/>
-    </StepButton>
+    <StepButton stride={:tap_forward} icon={icons.chevron_right}/>
   </div>
 }
 
-view StepButton(stride: Stride, label: Str, keys: Str, children: view()) {
+view StepButton(stride: Stride, icon: Drawing) {
   // Any step stops a playback.
   live is_stuck = not playback.is_playing
     and revision.place_after(stride, session.place, session.piece.chords) == session.place
 
-  // A button that was really disabled would lose the focus at each end of the piece.
-  <button
-    class="icon"
-    aria-label={label}
-    aria-disabled={@is_stuck}
-    data-tip="{label} ({keys})"
-    on.click={if not @is_stuck { playback.step(stride) }}
-  >
-    children()
-  </button>
+  <CommandButton
+    class="step"
+    shortcut={:step(stride)}
+    icon={icon}
+    is_greyed={@is_stuck}
+    on.press={playback.step(stride)}
+  />
 }
