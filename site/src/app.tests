@@ -1,6 +1,6 @@
 // The page as a whole. Each of its parts has tests beside its own file.
-import test_tabs { css, open_tab }
-import ./helpers { Silence, cards, deal, headings }
+import test_tabs { css, open_tab, wait }
+import ./helpers { Silence, berg, berg_cards, cards, deal, headings, heard, open, play }
 
 with test_tabs, Speaker = Silence {}
 
@@ -30,4 +30,18 @@ test "random use never breaks the page" {
   tab = open_tab("/")
   tab.set_frame_rate(5)
   tab.run_random_steps(60)
+}
+
+test "the first piece in README.md goes as it's shown there" {
+  tab = open(berg)
+  expect cards(tab) == berg_cards
+  play(tab, "h j k i right right")
+  expect tab.count(css(".offers button")) == 4 and tab.is_visible("Chosen: Flipped, up 4")
+  play(tab, "k")
+  played = heard()
+  expect played == ["G4", "B♭4 D4", "F♯4 A4 C4", "E5 A♭5 B5", "C♯4 E♭4 F4"]
+  play(tab, "shift+l")
+  wait(2s)
+  expect heard() == played + played and headings(tab) == ["Pass 2 Flipped, up 10 0 of 12 dealt"]
+  expect cards(tab) == "F D B♭ F♯ E♭ C A♭ E C♯ B A G"
 }
