@@ -259,10 +259,7 @@ test "nothing is cut off, and the keys stay put as a partner joins and offers co
     (1120, 760),
     (1366, 650),
   )
-  tab = open_tab(webern)
-  tab.set_reduced_motion(true)
-  tab.set_frame_rate(5)
-  tab.resize(width, height)
+  tab = open(webern, screen: Screen { width, height, is_touched: false })
   before = tab.bounding_box(css(".stage"))
   expect cut_off(tab) == []
 
@@ -292,10 +289,7 @@ fn fit(tab: BrowserTab, texts: Str, places: Str) -> Bool {
 test "the writing fits in the dialogs, on the dial and on each of the roll's notes" {
   set_time_limit(120s)
   (width, height) = each((320, 640), (740, 360), (1366, 650))
-  tab = open_tab(webern)
-  tab.set_reduced_motion(true)
-  tab.set_frame_rate(5)
-  tab.resize(width, height)
+  tab = open(webern, screen: Screen { width, height, is_touched: false })
   play(tab, "p ;")
   expect fit(tab, ".chord text", ".chord .head")
   if width >= 700 { expect fit(tab, ".pip text", ".pip circle") }
